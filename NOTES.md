@@ -1,0 +1,20 @@
+# Notes
+
+## Open questions about the spec
+- **What does remelting do to the marks?** The spec doesn't say. If it wiped them all, it would be
+  the same as starting again, and if it wiped none, its timing would hardly matter. So it wipes the
+  four outer spaces, and spares the two in the middle, which lie on the petition's ribbon.
+- **Who grants the permit?** Here it's a Permit Office, apart from the nine ministries. It demands
+  and refuses marks as they do, but presses none. A route needn't call at all nine.
+- **Does a mark have to be in a particular space?** Here it doesn't. A mark is visible as long as
+  any one space shows it.
+
+## Rules that must always hold
+1. A stamp replaces exactly the spaces it covers, and leaves the others as they were.
+2. Clerks judge only what is still visible. If the wax shows all that they demand and nothing that
+   they refuse, and can take their stamp, I'm never turned away. Otherwise I always am.
+3. Every refusal names a requirement that is actually unmet, and costs me nothing.
+4. Every stamp wears the wax, worn-out wax takes no stamp, and I can remelt it only once.
+5. Every petition that I'm dealt can be won.
+6. A hint never misleads me. It works backward from the permit along a route that wins from where I
+   stand, and says that I'm stuck only if I am.
