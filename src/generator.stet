@@ -1,0 +1,99 @@
+// Draws random bureaucracies until one makes a good puzzle.
+import random { Rng }
+import ./bureaucracy { Bureaucracy, Clerk, Desk, Ministry, Move, ministry_count }
+import ./puzzle { Puzzle }
+import ./routes
+import ./wax { Mark, Space, Wax, space_count }
+
+// The last three columns are about the shortest solution: its least and greatest number of moves,
+// and how many different ministries it has to call at.
+pub table Level | thickness: Size | permit_demands: Size | min_moves: Int | max_moves: Int
+    | min_ministries: Int {
+  easy   | 7 | 3 | 5  | 6  | 4
+  normal | 6 | 3 | 8  | 10 | 6
+  hard   | 7 | 4 | 12 | 15 | 7
+}
+
+const all_spaces: List<Space> = [0, 1, 2, 3, 4, 5]
+
+// The ministries that ask only for a thumbprint. With two, the first move is already a choice.
+const entrance_count = 2
+
+// Judging a Permit Office is cheap next to exploring the ministries, so each draw gets several.
+const permit_offices_per_draw = 30
+
+// The same seed and level always give the same puzzle.
+pub fn generate(seed: Int, level: Level) -> Puzzle {
+  var rng = random.new(seed)
+  loop {
+    if draw_puzzle(edit rng, level) is some(puzzle) { return puzzle }
+  }
+}
+
+fn draw_puzzle(edit rng: Rng, level: Level) -> Puzzle? {
+  start = Wax(rng.sample(all_spaces, 2), level.thickness)
+  var offices = Bureaucracy { desks: draw_desks(edit rng), permit_office: no_requirements() }
+  reachable = routes.explore(offices, start)
+  if not Mark.all.all(mark => reachable.any((wax, _) => wax.shows(mark))) { return none }
+
+  goals = reachable.filter_map((wax, route) => if suits(level, route) { wax } else { none })
+  for goal in rng.sample(goals, permit_offices_per_draw) {
+    offices.permit_office = draw_permit_office(edit rng, goal, level) else continue
+    if routes.nearest_approved(reachable, offices.permit_office) is some(route)
+        and suits(level, route) {
+      return Puzzle.verified(offices, start)
+    }
+  }
+
+  none
+}
+
+fn suits(level: Level, route: [Move]) -> Bool {
+  level.min_moves <= route.size <= level.max_moves
+    and Ministry.all.count(ministry => route.has(:visit(ministry))) >= level.min_ministries
+}
+
+fn no_requirements() -> Clerk { Clerk { demands: [], refuses: [] } }
+
+// Ranks the ministries at random. Each demands marks from those below it, so that no ring of them
+// waits on one another.
+fn draw_desks(edit rng: Rng) -> [Desk; ministry_count] {
+  var ranking = copy Ministry.all
+  rng.shuffle(edit ranking)
+
+  var desks = [Desk { clerk: no_requirements(), covers: [] }; ministry_count]
+  for rank, ministry in ranking {
+    demands: List<Mark> = if rank < entrance_count {
+      [:thumb]
+    } else {
+      draw_marks(edit rng, ranking[..rank].map(lower => lower.mark), one_or_two(edit rng))
+    }
+
+    others = Mark.all.filter(mark => mark != ministry.mark and not demands.has(mark))
+    refuses = draw_marks(edit rng, others, one_or_two(edit rng))
+    covers = rng.sample(all_spaces, 1 + one_or_two(edit rng)).sorted()
+    desks[Int(ministry)] = Desk { clerk: Clerk { demands, refuses }, covers }
+  }
+
+  desks
+}
+
+// Returns a clerk who approves of `goal`, or none if it shows too few ministries' marks.
+fn draw_permit_office(edit rng: Rng, goal: Wax, level: Level) -> Clerk? {
+  marks = Ministry.all.map(ministry => ministry.mark)
+  visible = marks.filter(mark => goal.shows(mark))
+  if visible.size < level.permit_demands { return none }
+
+  Clerk {
+    demands: draw_marks(edit rng, visible, level.permit_demands),
+    refuses: draw_marks(edit rng, marks.filter(mark => not goal.shows(mark)), 1),
+  }
+}
+
+fn draw_marks(edit rng: Rng, marks: [Mark], count: Size) -> List<Mark> {
+  rng.sample(marks, count).sorted_by(mark => Int(mark))
+}
+
+fn one_or_two(edit rng: Rng) -> Size {
+  if rng.below(3) == 0 { 2 } else { 1 }
+}

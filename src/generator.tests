@@ -1,0 +1,33 @@
+import ./model { Model }
+
+fn expect_good_puzzle(seed: Int, level: Level) {
+  puzzle = generate(seed, level)
+  start = Model(puzzle.start)
+  expect start.is_won_by(puzzle.offices, puzzle.solution)
+  expect level.min_moves <= puzzle.solution.size <= level.max_moves
+  if level is not :easy { expect puzzle.solution.has(:remelt) }
+  if level is :easy {
+    expect not start.can_win_within(puzzle.offices, puzzle.solution.size - 1)
+  }
+
+  for desk in puzzle.offices.desks {
+    expect not desk.clerk.demands.is_empty() and not desk.clerk.refuses.is_empty()
+    expect not desk.clerk.demands.any(mark => desk.clerk.refuses.has(mark))
+    expect 2 <= desk.covers.size <= 3
+  }
+}
+
+test "any easy petition can be won, in no fewer moves than its solution" (seed: Int) {
+  expect_good_puzzle(seed, :easy)
+}
+
+test "any normal petition can be won, and needs the remelt" (seed: Int) {
+  expect_good_puzzle(seed, :normal)
+}
+
+test "hard petitions can be won" { expect_good_puzzle(each(1..=3), :hard) }
+
+test "the seed decides the petition" {
+  expect generate(7, :normal).offices == generate(7, :normal).offices
+  expect generate(7, :normal).offices != generate(8, :normal).offices
+}

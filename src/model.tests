@@ -1,0 +1,56 @@
+// The rules again, slow and plain, from the spec's words. It reads a bureaucracy's data, and calls
+// none of the game's functions. Each space is a pile of impressions, of which the top one shows.
+import ./bureaucracy { Bureaucracy, Clerk, Ministry, Move }
+import ./wax { Mark, Wax }
+
+pub data Model { piles: List<List<Mark>>, thickness: Int, stamps: Int, remelts: Int }
+
+pub fn Model.new(wax: Wax) -> Model {
+  Model {
+    piles: wax.spaces.map(space => if space is some(mark) { [mark] } else { List<Mark>() }),
+    thickness: wax.thickness,
+    stamps: wax.thickness - wax.stamps_left,
+    remelts: if wax.is_remelted { 1 } else { 0 },
+  }
+}
+
+pub fn Model.sees(self, mark: Mark) -> Bool { @piles.any(pile => pile.last() == mark) }
+
+pub fn Model.satisfies(self, clerk: Clerk) -> Bool {
+  clerk.demands.all(mark => @sees(mark)) and clerk.refuses.all(mark => not @sees(mark))
+}
+
+// Returns none if the move is refused.
+pub fn Model.moved(self, offices: Bureaucracy, move: Move) -> Model? {
+  var next = copy self
+  match move {
+    :visit(ministry) => {
+      desk = offices.desks[Int(ministry)]
+      if not @satisfies(desk.clerk) or @stamps == @thickness { return none }
+      for space in desk.covers { next.piles[space].push(ministry.mark) }
+      next.stamps += 1
+    }
+    :remelt => {
+      if @remelts == 1 { return none }
+      for space in [0, 1, 4, 5] { next.piles[space].clear() }
+      next.stamps = 0
+      next.remelts += 1
+    }
+  }
+
+  next
+}
+
+pub fn Model.is_won_by(self, offices: Bureaucracy, route: [Move]) -> Bool {
+  first = route.first() else return @satisfies(offices.permit_office)
+  @moved(offices, first) is some(next) and next.is_won_by(offices, route[1..])
+}
+
+// Tries every order of moves, with no memory of the states that it has seen.
+pub fn Model.can_win_within(self, offices: Bureaucracy, moves: Int) -> Bool {
+  if moves < 0 { return false }
+  @satisfies(offices.permit_office)
+    or (Ministry.all.map(ministry => Move.visit(ministry)) + [Move.remelt]).any(move => {
+      @moved(offices, move) is some(next) and next.can_win_within(offices, moves - 1)
+    })
+}

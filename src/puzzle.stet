@@ -1,0 +1,16 @@
+// A bureaucracy that's known to have a path to the permit.
+import ./bureaucracy { Bureaucracy, Move }
+import ./routes
+import ./wax { Wax }
+
+pub type Puzzle {
+  pub readonly offices: Bureaucracy,
+  pub readonly start: Wax,
+  pub readonly solution: List<Move>,  // as short as any
+}
+
+// This is the only way to make a Puzzle. It returns none if the permit is out of reach.
+pub fn Puzzle.verified(offices: Bureaucracy, start: Wax) -> Puzzle? {
+  solution = try routes.solve(offices, start)
+  Puzzle { offices, start, solution }
+}
