@@ -8,6 +8,7 @@ pub type Puzzle {
   pub readonly start: Wax,
   pub readonly solution: List<Move>,  // as short as any
 }
+  claim routes.wins(@offices, @start, @solution)
 
 // This is the only way to make a Puzzle. It returns none if the permit is out of reach.
 pub fn Puzzle.verified(offices: Bureaucracy, start: Wax) -> Puzzle? {

@@ -1,27 +1,87 @@
 // The search for a list of moves that ends in the permit.
+part search_proof
+
 import ./bureaucracy { Bureaucracy, Clerk, Ministry, Move }
 import ./wax { Wax }
 
 const all_moves: List<Move> = Ministry.all.map(ministry => Move.visit(ministry)) + [Move.remelt]
 
+// The wax at the end of a route, or none if any of its moves is refused.
+pub spec fn outcome(offices: Bureaucracy, start: Wax, route: [Move]) -> Wax? {
+  last = route.last() else return start
+  before = outcome(offices, start, route[..route.size - 1]) else return none
+  offices.after(before, last)
+}
+
+pub spec fn wins(offices: Bureaucracy, start: Wax, route: [Move]) -> Bool {
+  outcome(offices, start, route) is some(end) and offices.permit_office.approves(end)
+}
+
+// No route remelts twice, or gets more stamps out of the wax than two meltings' worth.
+pub proof fn wax_runs_out(offices: Bureaucracy, start: Wax, route: [Move]) {
+  require not start.is_remelted
+  claim if outcome(offices, start, route) is some(end) {
+    route.count(move => move is :remelt) == (if end.is_remelted { 1 } else { 0 })
+      and end.thickness == start.thickness
+      and route.count(move => move is :visit(_)) + end.stamps_left
+        <= start.thickness * (if end.is_remelted { 2 } else { 1 })
+  }
+
+  if not route.is_empty() { wax_runs_out(offices, start, route[..route.size - 1]) }
+}
+
 // Returns every state that the wax can reach, with a shortest route to it. The nearest come first.
 pub fn explore(offices: Bureaucracy, start: Wax) -> Map<Wax, List<Move>> {
+  claim every wax, route in result { outcome(offices, start, route) == wax }
+  claim result.has(start) and result[start].is_empty()
+  claim every at in 0..result.size { is_expanded(offices, result, at) }
+  claim is_nearest_first(result)
+
   // A Map keeps its entries in order, so those from `done` on are the search's queue.
   var found = Map<Wax, List<Move>>(), done = 0
   found[start] = []
   while done < found.size {
-    wax = copy found.key_at(done)
-    route = copy found.value_at(done)
-    for move in all_moves {
-      if offices.after(wax, move) is some(next) and not found.has(next) {
-        found[next] = route + [move]
-      }
+    invariant 0 <= done <= found.size
+    invariant every wax, route in found { outcome(offices, start, route) == wax }
+    invariant found.has(start) and found[start].is_empty()
+    invariant every at in 0..done { is_expanded(offices, found, at) }
+    invariant is_nearest_first(found)
+    invariant if done < found.size {
+      every at in 0..found.size { found.value_at(at).size <= found.value_at(done).size + 1 }
     }
 
+    expand(offices, start, edit found, done)
     done += 1
   }
 
   found
+}
+
+// Adds the new states that are one move on from the state at this position.
+fn expand(offices: Bureaucracy, start: Wax, edit found: Map<Wax, List<Move>>, at: Int) {
+  require 0 <= at < found.size
+  proved require every wax, route in found { outcome(offices, start, route) == wax }
+  proved require every _, route in found { route.size <= found.value_at(at).size + 1 }
+  claim every wax, route in found { outcome(offices, start, route) == wax }
+  claim is_extension(old found, found, (old found).value_at(at).size + 1)
+  claim is_expanded(offices, found, at)
+
+  wax = copy found.key_at(at)
+  route = copy found.value_at(at)
+  for tried, move in all_moves {
+    invariant every state, way in found { outcome(offices, start, way) == state }
+    invariant every _, way in found { way.size <= route.size + 1 }
+    invariant is_extension(old found, found, route.size + 1)
+    invariant every earlier in all_moves[..tried] {
+      has_step(offices, found, wax, earlier, route.size + 1)
+    }
+
+    if offices.after(wax, move) is some(next) and not found.has(next) {
+      found[next] = route + [move]
+    }
+  }
+
+  prove every move: Move { all_moves.has(move) }
 }
 
 // Returns the route to the first of the states that the clerk approves of.
@@ -35,5 +95,19 @@ pub fn nearest_approved(reachable: Map<Wax, List<Move>>, clerk: Clerk) -> List<M
 
 // Returns a shortest route to the permit, or none if it's out of reach.
 pub fn solve(offices: Bureaucracy, start: Wax) -> List<Move>? {
-  nearest_approved(explore(offices, start), offices.permit_office)
+  claim if result is some(route) { wins(offices, start, route) }
+  claim every other: [Move] {
+    if wins(offices, start, other) { result is some(route) and route.size <= other.size }
+  }
+
+  reachable = explore(offices, start)
+  prove every other: [Move] {
+    if outcome(offices, start, other) is some(end) {
+      reachable.has(end) and reachable[end].size <= other.size
+    }
+  } by {
+    no_route_is_missed(offices, start, reachable, other)
+  }
+
+  nearest_approved(reachable, offices.permit_office)
 }
