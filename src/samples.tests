@@ -1,5 +1,6 @@
 // A small bureaucracy, written by hand, that the tests share.
 import ./bureaucracy { Bureaucracy, Clerk, Desk, Move }
+import ./puzzle { Puzzle }
 import ./wax { Mark, Space, Wax }
 
 fn desk(covers: List<Space>, demands: List<Mark>, refuses: List<Mark>) -> Desk {
@@ -34,3 +35,7 @@ pub const small_route: List<Move> = [
   :remelt,
   :visit(:delays),
 ]
+
+pub fn small_puzzle() -> Puzzle {
+  Puzzle.verified(small_bureaucracy(), small_wax()) else panic("the sample can be won")
+}
