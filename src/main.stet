@@ -1,7 +1,8 @@
-// Reads the options, and deals a petition.
+// Reads the options, deals a petition, and passes lines between the player and the session.
 import cli
-import ./display
+import io
 import ./generator { Level }
+import ./session { Session }
 
 // Carry one wax seal through nine ministries, and come out with a permit.
 data Options {
@@ -17,9 +18,20 @@ const random_seeds = 1_000_000
 fn main() -> u8 {
   options = cli.read<Options>("ministries") catch e { return cli.report(e) }
   seed = options.seed else Random.below(random_seeds)
-  puzzle = generator.generate(seed, options.level)
-  Console.print("Petition {seed} ({options.level.name})\n")
-  Console.print(display.directory(puzzle.offices, puzzle.start))
-  Console.print(display.seal(puzzle.start))
+  var session = Session(generator.generate(seed, options.level))
+  Console.print("NINE MINISTRIES, ONE SEAL\nPetition {seed} ({options.level.name})\n")
+  converse(edit session) catch e { return io.report(1, "ministries: {e}") }
+  Console.print("To play this petition again: --level {options.level.name} --seed {seed}")
   0
+}
+
+// Returns when the game or the input ends.
+fn converse(edit session: Session) {
+  Console.print("{session.opening()}\n")
+  var input = io.stdin()
+  while session.status is :playing {
+    Console.print("Where to?")
+    line = input.read_line() else return
+    Console.print("\n{session.respond(line.utf8_lossy())}\n")
+  }
 }

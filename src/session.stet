@@ -1,0 +1,87 @@
+// The conversation with the player: a line comes in, and some lines go out. It uses no ports.
+import ./bureaucracy { Move }
+import ./clerks
+import ./commands
+import ./display
+import ./game { Game }
+import ./prose
+import ./puzzle { Puzzle }
+
+pub type Status = playing | granted | abandoned
+
+pub type Session { game: Game, pub readonly status: Status = :playing }
+  claim if @status is :granted { @game.puzzle.offices.permit_office.approves(@game.wax) }
+
+pub fn Session.new(puzzle: Puzzle) -> Session { Session { game: Game(puzzle) } }
+
+const rules = """
+  Your petition has one blob of wax, with six spaces. A clerk who sees every
+  mark that the ministry demands, and none that it refuses, presses its mark
+  over its own spaces, and whatever was there is gone. A mark counts as long as
+  any space shows it. Each stamp wears the wax, but a refusal costs nothing.
+  """
+
+pub fn Session.opening(self) -> Text { "{rules}\n\n{commands.help}\n\n{@look()}" }
+
+pub fn Session.respond(edit self, line: Str) -> Text {
+  proved require @status is :playing
+
+  command =
+    commands.parse(line) else return "No office answers to that. Type help for the commands."
+  match command {
+    :move(move) => @play(move)
+    :permit => @apply_for_permit()
+    :look => @look()
+    :help => "{rules}\n\n{commands.help}"
+    :quit => {
+      @status = :abandoned
+      "You go home without a permit."
+    }
+  }
+}
+
+fn Session.look(self) -> Text {
+  "{display.directory(@game.puzzle.offices, @game.wax)}\n\n{display.seal(@game.wax)}"
+}
+
+fn Session.play(edit self, move: Move) -> Text {
+  proved require @status is :playing
+
+  before = @game.wax
+  objections = @game.play(move)
+  greeting = if move is :visit(ministry) { clerks.greeting(ministry) + "\n" } else { "" }
+  if not objections.is_empty() { return greeting + clerks.refusal(objections, before) }
+
+  action = match move {
+    :visit(ministry) =>
+      clerks.stamping(ministry.mark, @game.puzzle.offices.desk(ministry).covers, before, @game.wax)
+    :remelt => clerks.remelting(before, @game.wax)
+  }
+
+  "{greeting}{action}\n\n{display.seal(@game.wax)}"
+}
+
+fn Session.apply_for_permit(edit self) -> Text {
+  proved require @status is :playing
+  claim (@status is :granted) == @game.puzzle.offices.permit_office.approves(@game.wax)
+  claim @game == old @game
+
+  greeting = "The Registrar of Permits holds your seal up to the window."
+  objections = @game.puzzle.offices.permit_office.objections(@game.wax)
+  if not objections.is_empty() { return "{greeting}\n{clerks.refusal(objections, @game.wax)}" }
+
+  @status = :granted
+  "{greeting}\n  \"I can find nothing wrong with it. How irregular.\"\n\n{display.granted_permit}\n\n{@score()}"
+}
+
+fn Session.score(self) -> Text {
+  moves = @game.moves.size
+  fewest = @game.puzzle.solution.size
+  comparison = if moves == fewest {
+    "It can't be done in fewer."
+  } else {
+    "It can be done in {fewest}."
+  }
+
+  prose.paragraph("You took {moves.with_noun("move", "moves")}. {comparison}")
+}
