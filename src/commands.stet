@@ -1,12 +1,14 @@
 // What the player can type.
 import ./bureaucracy { Ministry, Move }
 
-pub type Command = move(Move) | permit | look | help | quit
+pub type Command = move(Move) | permit | undo | restart | look | help | quit
 
 pub const help = """
     a to i    visit the ministry with that initial (its name or mark works too)
     permit    present the petition at the Permit Office
     remelt    once only: restore the wax, and wipe all spaces but 3 and 4
+    undo      take back your last move
+    restart   take back all of them
     look      show the ministries and the wax again
     help      show this list
     quit      give up
@@ -17,6 +19,8 @@ pub fn parse(line: Str) -> Command? {
   lower = line.lower_ascii()
   match lower.words().list() {
     ["remelt"] | ["melt"] | ["r"] => :move(:remelt)
+    ["undo"] | ["u"] => :undo
+    ["restart"] => :restart
     ["look"] | ["l"] => :look
     ["help"] | ["?"] => :help
     ["quit"] | ["q"] => :quit

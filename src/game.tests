@@ -16,6 +16,8 @@ test "a game agrees with the model on every move, until none is left" (seed: Int
         expect objections.is_empty()
         expect tried.wax.spaces.map(mark => mark) == next.piles.map(pile => pile.last())
         accepted.push((tried, next))
+        expect tried.undo() == move
+        expect tried == game
       } else {
         expect not objections.is_empty() and tried == game
       }

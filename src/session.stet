@@ -31,6 +31,8 @@ pub fn Session.respond(edit self, line: Str) -> Text {
   match command {
     :move(move) => @play(move)
     :permit => @apply_for_permit()
+    :undo => @undo()
+    :restart => @restart()
     :look => @look()
     :help => "{rules}\n\n{commands.help}"
     :quit => {
@@ -59,6 +61,25 @@ fn Session.play(edit self, move: Move) -> Text {
   }
 
   "{greeting}{action}\n\n{display.seal(@game.wax)}"
+}
+
+fn Session.undo(edit self) -> Text {
+  proved require @status is :playing
+
+  move = @game.undo() else return "There's nothing to take back."
+  undone = match move {
+    :visit(ministry) => "your visit to {ministry.title}"
+    :remelt => "the remelt"
+  }
+
+  "All record of {undone} is mislaid.\n\n{display.seal(@game.wax)}"
+}
+
+fn Session.restart(edit self) -> Text {
+  proved require @status is :playing
+
+  @game = Game(@game.puzzle)
+  "You queue for a fresh copy of the petition.\n\n{@look()}"
 }
 
 fn Session.apply_for_permit(edit self) -> Text {

@@ -51,3 +51,17 @@ test "the permit ends the game, with a score" {
   expect session.enter("{route} permit").ends_with(score)
   expect session.status == :granted
 }
+
+test "undo takes back accepted moves, and passes over refusals" {
+  var session = Session(small_puzzle())
+  expect session.enter("a remelt c undo").starts_with("All record of the remelt is mislaid.")
+  expect session.enter("undo").starts_with("All record of your visit to Agriculture is mislaid.")
+  expect session.enter("undo") == "There's nothing to take back."
+  expect session == Session(small_puzzle())
+}
+
+test "restart goes back to the fresh wax" {
+  var session = Session(small_puzzle())
+  _ = session.enter("a b remelt restart")
+  expect session == Session(small_puzzle())
+}
