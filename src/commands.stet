@@ -1,12 +1,13 @@
 // What the player can type.
 import ./bureaucracy { Ministry, Move }
 
-pub type Command = move(Move) | permit | undo | restart | look | help | quit
+pub type Command = move(Move) | permit | hint | undo | restart | look | help | quit
 
 pub const help = """
     a to i    visit the ministry with that initial (its name or mark works too)
     permit    present the petition at the Permit Office
     remelt    once only: restore the wax, and wipe all spaces but 3 and 4
+    hint      ask the porter, who works backward from the permit a move at a time
     undo      take back your last move
     restart   take back all of them
     look      show the ministries and the wax again
@@ -19,6 +20,7 @@ pub fn parse(line: Str) -> Command? {
   lower = line.lower_ascii()
   match lower.words().list() {
     ["remelt"] | ["melt"] | ["r"] => :move(:remelt)
+    ["hint"] => :hint
     ["undo"] | ["u"] => :undo
     ["restart"] => :restart
     ["look"] | ["l"] => :look

@@ -37,7 +37,7 @@ test "a whole game is won, and nothing is read after it" with scenarios {
     result = run_command("--seed 1", input: "g\nc\nb\nremelt\ni\nd\na\ne\npermit\nlook\n")
     expect result.exit_code == 0 and result.stderr == ""
     expect result.stdout.ends_with("""
-      You took 8 moves. It can't be done in fewer.
+      You took 8 moves and 0 hints. It can't be done in fewer.
 
       To play this petition again: --level normal --seed 1
 

@@ -4,15 +4,16 @@ import ./clerks
 import ./commands
 import ./display
 import ./game { Game }
+import ./porter { Porter }
 import ./prose
 import ./puzzle { Puzzle }
 
 pub type Status = playing | granted | abandoned
 
-pub type Session { game: Game, pub readonly status: Status = :playing }
+pub type Session { game: Game, porter: Porter, pub readonly status: Status = :playing }
   claim if @status is :granted { @game.puzzle.offices.permit_office.approves(@game.wax) }
 
-pub fn Session.new(puzzle: Puzzle) -> Session { Session { game: Game(puzzle) } }
+pub fn Session.new(puzzle: Puzzle) -> Session { Session { game: Game(puzzle), porter: Porter() } }
 
 const rules = """
   Your petition has one blob of wax, with six spaces. A clerk who sees every
@@ -31,6 +32,7 @@ pub fn Session.respond(edit self, line: Str) -> Text {
   match command {
     :move(move) => @play(move)
     :permit => @apply_for_permit()
+    :hint => @porter.hint(@game)
     :undo => @undo()
     :restart => @restart()
     :look => @look()
@@ -104,5 +106,6 @@ fn Session.score(self) -> Text {
     "It can be done in {fewest}."
   }
 
-  prose.paragraph("You took {moves.with_noun("move", "moves")}. {comparison}")
+  hints = @porter.hints_given.with_noun("hint", "hints")
+  prose.paragraph("You took {moves.with_noun("move", "moves")} and {hints}. {comparison}")
 }

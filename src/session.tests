@@ -1,3 +1,4 @@
+import ./generator { Level }
 import ./samples { small_puzzle }
 
 // Types each of the words as a line, and returns the last reply.
@@ -44,8 +45,8 @@ test "worn wax has to be remelted, which works only once" {
 
 test "the permit ends the game, with a score" {
   (route, score) = each(
-    ("a b c remelt d", "You took 5 moves. It can't be done in fewer."),
-    ("a b c remelt d d", "You took 6 moves. It can be done in 5."),
+    ("a b c remelt d", "You took 5 moves and 0 hints. It can't be done in fewer."),
+    ("hint restart a b c remelt d d", "You took 6 moves and 1 hint. It can be done in 5."),
   )
   var session = Session(small_puzzle())
   expect session.enter("{route} permit").ends_with(score)
@@ -64,4 +65,44 @@ test "restart goes back to the fresh wax" {
   var session = Session(small_puzzle())
   _ = session.enter("a b remelt restart")
   expect session == Session(small_puzzle())
+}
+
+test "a player who reads only the hints wins, after any false start" (
+  seed: Int,
+  false_start: [Move; 12],
+) {
+  var session = Session(generator.generate(seed, each(Level.easy, Level.normal)))
+  for move in false_start { _ = session.play(move) }
+
+  var hint = session.respond("hint")
+  if hint.replace("\n", " ").cut_text("Undo ").1 is some(rest) {
+    count = rest.cut(' ').0.to_int() else panic("the hint has a count")
+    _ = session.enter("undo ".repeat(count))
+  }
+
+  hint = session.enter("hint ".repeat(14))
+  steps = hint.lines().filter_map(line => line.cut_text(": ").1)
+  for _, step in reverse steps {
+    expect not session.respond(step.cut(',').0).contains("Refused")
+  }
+
+  expect session.respond("hint").contains("Take it to the Permit Office.")
+  expect session.respond("permit").contains("G R A N T E D")
+}
+
+test "whatever is typed, the reply fits an 80-column terminal" (
+  seed: Int,
+  picks: [u8; 60],
+  junk: Text,
+) {
+  words = "a b c d e f g h i remelt permit hint hint undo restart look help".words().list()
+  var session = Session(generator.generate(seed, :normal))
+  var printed = session.opening() + "\n" + session.respond(junk)
+  for pick in picks {
+    if session.status is :playing {
+      printed += "\n" + session.respond(words[Int(pick) % words.size])
+    }
+  }
+
+  expect printed.is_ascii() and printed.lines().all(line => line.size < 80)
 }

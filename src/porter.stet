@@ -1,0 +1,82 @@
+// The porter gives the hints. Each one reaches a move further back from the permit.
+import ./bureaucracy { Move }
+import ./game { Game }
+import ./hints { Reason }
+import ./prose
+
+pub type Porter {
+  told: List<Move> = [],  // the end of a route, as far back as the porter has given it away
+  pub readonly hints_given: Int = 0,
+}
+
+pub fn Porter.new() -> Porter { Porter {} }
+
+pub fn Porter.hint(edit self, game: Game) -> Text {
+  @hints_given += 1
+  match hints.advise(game) {
+    :take_back(count) => prose.paragraph(
+      "The porter shakes his head. \"No order of visits leads from that wax to the permit. Undo {count.with_noun("move", "moves")}, and there's still a way.\""
+    )
+    :follow(route) => {
+      if route.is_empty() {
+        return "The porter nods. \"That will do. Take it to the Permit Office.\""
+      }
+
+      // What was told before still stands, as far as this route ends in the same way.
+      known = shared_ending(@told, route)
+      count = min(known + 1, route.size)
+      if count > known { @told = route.last_items(count) }
+      explain_ending(game, route, count)
+    }
+  }
+}
+
+fn shared_ending(first: [Move], second: [Move]) -> Int {
+  var count = 0
+  while count < min(first.size, second.size)
+      and first[first.size - 1 - count] == second[second.size - 1 - count] {
+    count += 1
+  }
+
+  count
+}
+
+fn explain_ending(game: Game, route: [Move], count: Int) -> Text {
+  var lines: List<Text> = ["The porter counts backward from the permit on his fingers."]
+  untold = route.size - count
+  for at in reverse untold..route.size {
+    lead = if at == route.size - 1 { "  Last of all: " } else { "  Before that: " }
+    reason = hints.reason_for(game.puzzle.offices, game.wax, route, at)
+    lines.push(prose.paragraph(explain(route[at], reason), lead))
+  }
+
+  lines.push(
+    if untold == 0 {
+      "\"And that's your next move.\""
+    } else {
+      "\"That leaves {untold.with_noun("earlier move", "earlier moves")} for you to find.\""
+    }
+  )
+  lines.join("\n")
+}
+
+fn explain(move: Move, reason: Reason) -> Text {
+  action = match move {
+    :visit(ministry) => ministry.title
+    :remelt => "remelt"
+  }
+
+  office = match reason.office {
+    :ministry(ministry) => ministry.title
+    :permit_office => "the Permit Office"
+  }
+
+  purpose = match reason.objection {
+    :missing(mark) => "for the {mark.title} that {office} demands"
+    :unwanted(mark) => "to blot out the {mark.title} that {office} refuses"
+    :too_thin => "or the wax will be too thin for {office}"
+    :already_remelted => panic("no office objects to a remelt")
+  }
+
+  "{action}, {purpose}."
+}

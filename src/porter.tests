@@ -1,0 +1,57 @@
+import ./samples { small_puzzle }
+
+fn Porter.ask(edit self, game: Game, times: Int) -> Text {
+  for _ in 1..times { _ = @hint(game) }
+  @hint(game)
+}
+
+fn game_after(moves: [Move]) -> Game {
+  var game = Game(small_puzzle())
+  for move in moves { expect game.play(move).is_empty() }
+  game
+}
+
+test "the first hint gives away only the last move" {
+  var porter = Porter()
+  expect porter.hint(game_after([])) == """
+    The porter counts backward from the permit on his fingers.
+      Last of all: Delays, for the Dodo that the Permit Office demands.
+    "That leaves 4 earlier moves for you to find."
+    """
+}
+
+test "enough hints reach back to the next move, and no further" {
+  var porter = Porter()
+  expect porter.ask(game_after([]), each(5, 6)) == """
+    The porter counts backward from the permit on his fingers.
+      Last of all: Delays, for the Dodo that the Permit Office demands.
+      Before that: remelt, or the wax will be too thin for Delays.
+      Before that: Customs, for the Crown that the Permit Office demands.
+      Before that: Bridges, for the Bell that Customs demands.
+      Before that: Agriculture, for the Acorn that Customs demands.
+    "And that's your next move."
+    """
+}
+
+test "hints carry on from where they were, after a move or an undo" {
+  var porter = Porter()
+  _ = porter.ask(game_after([]), 2)
+  expect porter.hint(game_after([:visit(:agriculture)])).contains("leaves 1 earlier move for")
+
+  almost = game_after([:visit(:agriculture), :visit(:bridges), :visit(:customs), :remelt])
+  expect porter.hint(almost).ends_with("next move.\"")
+  expect porter.hint(game_after([])).contains("leaves 1 earlier move for")
+}
+
+test "hints start again when the route has a different ending" {
+  var porter = Porter { told: [:visit(:delays), :visit(:customs)] }
+  expect porter.hint(game_after([])).contains("leaves 4 earlier moves")
+}
+
+test "a stuck player is told how far to go back" {
+  var porter = Porter()
+  expect porter.hint(game_after([:remelt])).contains("Undo 1 move,")
+}
+
+expect explain(:visit(:ink), Reason { office: :ministry(:delays), objection: :unwanted(:eel) })
+  == "Ink, to blot out the Eel that Delays refuses."
