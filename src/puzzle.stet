@@ -6,9 +6,12 @@ import ./wax { Wax }
 pub type Puzzle {
   pub readonly offices: Bureaucracy,
   pub readonly start: Wax,
-  pub readonly solution: List<Move>,  // as short as any
+  pub readonly solution: List<Move>,
 }
   claim routes.wins(@offices, @start, @solution)
+  claim every other: [Move] {
+    if routes.wins(@offices, @start, other) { @solution.size <= other.size }
+  }
 
 // This is the only way to make a Puzzle. It returns none if the permit is out of reach.
 pub fn Puzzle.verified(offices: Bureaucracy, start: Wax) -> Puzzle? {

@@ -2,11 +2,33 @@
 # Runs the built program, $PROGRAM, in an empty folder.
 set -eu
 
+# Asks for every hint, and then plays the moves that they name, from the last line to the first.
+win_by_hints() {
+  yes hint | head -n 15 | "$PROGRAM" "$@" > hints
+  awk '/^  Last of all:/ { count = 0 }
+       /^  (Last of all|Before that):/ { sub(/^[^:]*: /, ""); sub(/,.*/, ""); moves[++count] = $0 }
+       END { while (count > 0) print moves[count--]; print "permit" }' hints > moves
+  "$PROGRAM" "$@" < moves > out
+  if grep -q Refused out || ! grep -q "It can't be done in fewer" out; then
+    echo "$*: the hints didn't win:"
+    cat out
+    exit 1
+  fi
+}
+
 for level in easy normal hard; do
-  for seed in 1 -9223372036854775808 9223372036854775807; do
-    "$PROGRAM" --level $level --seed=$seed < /dev/null > out
-    grep -q 'The Permit Office demands' out
+  for seed in 0 1 2 3 4 5 6 7 8 9 -9223372036854775808 9223372036854775807; do
+    win_by_hints --level $level --seed=$seed
   done
 done
+
+# A 20 MB line is only an unknown command, and the last line needs no newline.
+{ head -c 20000000 /dev/zero | tr '\0' x; printf '\nquit'; } | "$PROGRAM" --seed 1 > out
+grep -q 'No office answers to that' out
+grep -q 'You go home without a permit' out
+
+# The game ends with its input.
+"$PROGRAM" < /dev/null > out
+grep -q 'To play this petition again' out
 
 "$PROGRAM" --help | grep -q usage
