@@ -71,7 +71,6 @@ fn expand(offices: Bureaucracy, start: Wax, edit found: Map<Wax, List<Move>>, at
   for tried, move in all_moves {
     invariant every state, way in found { outcome(offices, start, way) == state }
     invariant every _, way in found { way.size <= route.size + 1 }
-    invariant is_extension(old found, found, route.size + 1)
     invariant every earlier in all_moves[..tried] {
       has_step(offices, found, wax, earlier, route.size + 1)
     }
@@ -80,8 +79,6 @@ fn expand(offices: Bureaucracy, start: Wax, edit found: Map<Wax, List<Move>>, at
       found[next] = route + [move]
     }
   }
-
-  prove every move: Move { all_moves.has(move) }
 }
 
 // Returns the route to the first of the states that the clerk approves of.

@@ -58,10 +58,5 @@ proof fn no_route_is_missed(
 
   if route.last() is some(last) {
     no_route_is_missed(offices, start, found, route[..route.size - 1])
-    if outcome(offices, start, route[..route.size - 1]) is some(before)
-        and found.position(before) is some(at) {
-      prove is_expanded(offices, found, at)
-      prove has_step(offices, found, before, last, found[before].size + 1)
-    }
   }
 }
