@@ -18,3 +18,20 @@
 5. Every petition that I'm dealt can be won.
 6. A hint never misleads me. It works backward from the permit along a route that wins from where I
    stand, and says that I'm stuck only if I am.
+
+## Other rules
+- A visit or a remelt is one move. Refusals, moves that were undone and presenting the petition
+  don't count toward the score.
+- Undoing a remelt makes it available again. Undo and restart don't reset the count of hints.
+- A ministry may be visited any number of times. A stamp wears the wax even if it changes no space.
+- The thumbprint can't be pressed again once it's gone.
+- The permit has to be asked for, and the Permit Office accepts wax that's too thin for a stamp.
+- Every ministry demands one or two marks, refuses one or two, covers two or three spaces, and can
+  be reached by some order of visits.
+- Hints follow a shortest route. If a move changes how that route ends, they resume from the part
+  that's still the same.
+- Commands ignore case. The start of a ministry's name will do, and `visit` may come before it.
+  `p`, `r`, `u`, `l`, `q` and `?` stand for permit, remelt, undo, look, quit and help, and `melt`
+  for remelt. `h` is Heraldry.
+- The program ends with 0 on a win, on `quit` or at the end of its input, with 1 if it can't read
+  its input, and with 2 for a wrong option. Nothing is saved.
