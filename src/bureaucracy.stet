@@ -91,6 +91,13 @@ pub fn Bureaucracy.objections(self, wax: Wax, move: Move) -> List<Objection> {
     }
   }
 
+  // The player hears all of the clerk's objections at once.
+  claim if move is :visit(ministry) {
+    every objection: Objection {
+      if is_unmet(objection, @desk(ministry).clerk, wax) { result.has(objection) }
+    }
+  }
+
   match move {
     :visit(ministry) => {
       var found = @desk(ministry).clerk.objections(wax)

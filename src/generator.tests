@@ -31,3 +31,11 @@ test "the seed decides the petition" {
   expect generate(7, :normal).offices == generate(7, :normal).offices
   expect generate(7, :normal).offices != generate(8, :normal).offices
 }
+
+test "some order of visits reaches each ministry" (seed: Int) {
+  puzzle = generate(seed, :normal)
+  reachable = routes.explore(puzzle.offices, puzzle.start)
+  for ministry in Ministry.all {
+    expect reachable.any((_, route) => route.has(:visit(ministry)))
+  }
+}
