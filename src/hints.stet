@@ -1,7 +1,7 @@
 // Finds a way from the player's wax to the permit, and the reason for each of its moves.
 import ./bureaucracy { Bureaucracy, Ministry, Move, Objection }
 import ./game { Game }
-import ./routes { wins }
+import ./routes { is_shortest_win, wins }
 import ./wax { Wax }
 
 pub type Advice = follow(List<Move>) | take_back(moves: Int)
@@ -17,11 +17,19 @@ spec fn is_hopeless(offices: Bureaucracy, wax: Wax) -> Bool {
 
 pub fn advise(game: Game) -> Advice {
   spec offices = game.puzzle.offices
-  claim if result is :follow(route) { wins(offices, game.wax, route) }
+  claim never panics
+  claim if result is :follow(route) { is_shortest_win(offices, game.wax, route) }
   claim if result is :take_back(count) {
     is_hopeless(offices, game.wax)
       and 1 <= count <= game.earlier.size
       and not is_hopeless(offices, game.earlier[game.earlier.size - count])
+  }
+
+  // The player gives up no more moves than they have to.
+  claim if result is :take_back(count) {
+    every at in game.earlier.size - count + 1..game.earlier.size {
+      is_hopeless(offices, game.earlier[at])
+    }
   }
 
   if routes.solve(game.puzzle.offices, game.wax) is some(route) { return :follow(route) }
@@ -31,6 +39,15 @@ pub fn advise(game: Game) -> Advice {
     }
   }
 
+  prove wins(offices, game.puzzle.start, game.puzzle.solution)
+  prove routes.outcome(offices, game.puzzle.start, game.moves[..0]) == game.puzzle.start
+  prove if game.moves.is_empty() {
+    game.wax == game.puzzle.start
+  } else {
+    game.earlier[0] == game.puzzle.start
+  }
+
+  prove every at in 0..game.earlier.size { is_hopeless(offices, game.earlier[at]) }
   panic("a puzzle can be won from its start")
 }
 

@@ -17,6 +17,12 @@ pub spec fn wins(offices: Bureaucracy, start: Wax, route: [Move]) -> Bool {
   outcome(offices, start, route) is some(end) and offices.permit_office.approves(end)
 }
 
+pub spec fn is_shortest_win(offices: Bureaucracy, start: Wax, route: [Move]) -> Bool {
+  wins(offices, start, route) and every other: [Move] {
+    if wins(offices, start, other) { route.size <= other.size }
+  }
+}
+
 // No route remelts twice, or gets more stamps out of the wax than two meltings' worth.
 pub proof fn wax_runs_out(offices: Bureaucracy, start: Wax, route: [Move]) {
   require not start.is_remelted
