@@ -28,7 +28,7 @@ spec fn is_visible(mark: Mark, wax: Wax) -> Bool {
   any space in 0..space_count { wax.spaces[space] == mark }
 }
 
-spec fn is_unmet(objection: Objection, clerk: Clerk, wax: Wax) -> Bool {
+pub spec fn is_unmet(objection: Objection, clerk: Clerk, wax: Wax) -> Bool {
   match objection {
     :missing(mark) => clerk.demands.has(mark) and not is_visible(mark, wax)
     :unwanted(mark) => clerk.refuses.has(mark) and is_visible(mark, wax)

@@ -1,8 +1,10 @@
 // Finds a way from the player's wax to the permit, and the reason for each of its moves.
-import ./bureaucracy { Bureaucracy, Ministry, Move, Objection }
+part reason_proof
+
+import ./bureaucracy { Bureaucracy, Clerk, Ministry, Move, Objection, is_unmet }
 import ./game { Game }
-import ./routes { is_shortest_win, wins }
-import ./wax { Wax }
+import ./routes { is_shortest_win, outcome, wins }
+import ./wax { Wax, space_count }
 
 pub type Advice = follow(List<Move>) | take_back(moves: Int)
 
@@ -39,25 +41,56 @@ pub fn advise(game: Game) -> Advice {
     }
   }
 
-  prove wins(offices, game.puzzle.start, game.puzzle.solution)
-  prove routes.outcome(offices, game.puzzle.start, game.moves[..0]) == game.puzzle.start
   prove if game.moves.is_empty() {
     game.wax == game.puzzle.start
   } else {
     game.earlier[0] == game.puzzle.start
   }
 
-  prove every at in 0..game.earlier.size { is_hopeless(offices, game.earlier[at]) }
   panic("a puzzle can be won from its start")
+}
+
+spec fn clerk_at(offices: Bureaucracy, office: Office) -> Clerk {
+  match office {
+    :ministry(ministry) => offices.desk(ministry).clerk
+    :permit_office => offices.permit_office
+  }
+}
+
+// The office comes later on the route, and the move at `at` does what the reason says it's for.
+spec fn explains(reason: Reason, offices: Bureaucracy, start: Wax, route: [Move], at: Int) -> Bool {
+  move = route.get(at) else return false
+  before = outcome(offices, start, route[..at]) else return false
+  after = offices.after(before, move) else return false
+  if reason.office is :ministry(ministry) and not route[at + 1..].has(:visit(ministry)) {
+    return false
+  }
+
+  clerk = clerk_at(offices, reason.office)
+  match reason.objection {
+    :missing(mark) => clerk.demands.has(mark) and move is :visit(giver) and giver.mark == mark
+    :unwanted(mark) => clerk.refuses.has(mark) and any space in 0..space_count {
+      before.spaces[space] == mark and after.spaces[space] != mark
+    }
+    :too_thin => move is :remelt and reason.office is :ministry(_)
+    :already_remelted => false
+  }
 }
 
 // Walks a shortest route without one of its moves, as far as the first refusal. There has to be
 // one, or the route could have been shorter.
 pub fn reason_for(offices: Bureaucracy, start: Wax, route: [Move], skipped: Int) -> Reason {
   require 0 <= skipped < route.size
+  proved require is_shortest_win(offices, start, route)
+  claim never panics
+  claim explains(result, offices, start, route, skipped)
 
+  shorter = route[..skipped] + route[skipped + 1..]
   var wax = start
-  for move in route[..skipped] + route[skipped + 1..] {
+  for at, move in shorter {
+    invariant outcome(offices, start, shorter[..at]) == wax
+
+    proof a_refused_move_explains(offices, start, route, skipped, at, wax)
     if move is :visit(ministry) and offices.objections(wax, move).first() is some(objection) {
       return Reason { office: :ministry(ministry), objection }
     }
@@ -65,6 +98,8 @@ pub fn reason_for(offices: Bureaucracy, start: Wax, route: [Move], skipped: Int)
     wax = offices.after(wax, move) else panic("a route remelts only once")
   }
 
+  proof a_refused_permit_explains(offices, start, route, skipped, wax)
+  prove not wins(offices, start, shorter)
   objection = offices.permit_office.objections(wax).first()
     else panic("a shortest route has no move to spare")
   Reason { office: :permit_office, objection }

@@ -3,6 +3,7 @@ import ./bureaucracy { Move }
 import ./game { Game }
 import ./hints { Reason }
 import ./prose
+import ./routes
 
 pub type Porter {
   told: List<Move> = [],  // the end of a route, as far back as the porter has given it away
@@ -42,6 +43,8 @@ fn shared_ending(first: [Move], second: [Move]) -> Int {
 }
 
 fn explain_ending(game: Game, route: [Move], count: Int) -> Text {
+  proved require routes.is_shortest_win(game.puzzle.offices, game.wax, route)
+
   var lines: List<Text> = ["The porter counts backward from the permit on his fingers."]
   untold = route.size - count
   for at in reverse untold..route.size {
