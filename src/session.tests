@@ -1,5 +1,9 @@
+import ./bureaucracy { Bureaucracy, Clerk, Ministry }
 import ./generator { Level }
+import ./model { Model }
 import ./samples { small_puzzle }
+import ./screen { Directory, Refusal, Seal }
+import ./wax { Mark, Space }
 
 // Types each of the words as a line, and returns the last reply.
 fn Session.enter(edit self, words: Str) -> Text {
@@ -105,4 +109,110 @@ test "whatever is typed, the reply fits an 80-column terminal" (
   }
 
   expect printed.is_ascii() and printed.lines().all(line => line.size < 80)
+}
+
+fn seal_of(model: Model) -> Seal {
+  Seal {
+    spaces: model.piles.map(pile => pile.last()),
+    stamps_left: model.thickness - model.stamps,
+    thickness: model.thickness,
+    is_remelted: model.remelts > 0,
+  }
+}
+
+fn refusals_of(model: Model, clerk: Clerk) -> List<Refusal> {
+  var refusals = List<Refusal>()
+  for mark in clerk.demands {
+    if not model.sees(mark) {
+      refusals.push(Refusal { objection: :missing(mark), spaces: [] })
+    }
+  }
+
+  for mark in clerk.refuses {
+    spaces = [0, 1, 2, 3, 4, 5].filter(at => model.piles[at].last() == mark).map(at => Space(at))
+    if not spaces.is_empty() {
+      refusals.push(Refusal { objection: :unwanted(mark), spaces })
+    }
+  }
+
+  refusals
+}
+
+// Returns what this line would print, and leaves the session as it is.
+fn Session.reply_to(self, line: Str) -> Text {
+  var tried = copy self
+  tried.respond(line)
+}
+
+fn expect_whole_view(printed: Str, offices: Bureaucracy, model: Model) {
+  expect screen.read_directory(printed) == Directory { offices, your_wax: seal_of(model).spaces }
+  expect screen.read_seal(printed) == seal_of(model)
+}
+
+fn expect_true_report(printed: Str, offices: Bureaucracy, model: Model, move: Move) {
+  refusals = match move {
+    :visit(ministry) => refusals_of(model, offices.desks[Int(ministry)].clerk)
+      + if model.stamps == model.thickness {
+        [Refusal { objection: :too_thin, spaces: [] }]
+      } else {
+        []
+      }
+    :remelt => if model.remelts > 0 {
+      [Refusal { objection: :already_remelted, spaces: [] }]
+    } else {
+      []
+    }
+  }
+
+  expect screen.read_refusals(printed) == refusals
+  next = model.moved(offices, move) else return
+  expect screen.read_seal(printed) == seal_of(next)
+
+  (action, losses) = printed.cut_text("\n\n").0.cut_text("obliterating")
+  expect screen.marks_in(losses else "")
+    == Mark.all.filter(mark => model.sees(mark) and not next.sees(mark))
+  if move is :visit(ministry) {
+    expect action.starts_with("The clerk of {ministry.title} ")
+    expect screen.marks_in(action) == [ministry.mark]
+    expect screen.spaces_in(action) == offices.desks[Int(ministry)].covers
+  }
+}
+
+// At each turn this tries every command that reports on the wax. It then goes on by a move that's
+// accepted, or now and then by an undo.
+test "all that's printed agrees with the model, wherever the player goes" (
+  seed: Int,
+  picks: [u8; 16],
+) {
+  puzzle = generator.generate(seed, each(Level.easy, Level.normal))
+  offices = puzzle.offices
+  commands = Ministry.all.map(ministry => (copy ministry.title, Move.visit(ministry)))
+    + [("remelt", Move.remelt)]
+  var session = Session(puzzle), model = Model(puzzle.start), earlier = List<Model>()
+  expect_whole_view(session.opening(), offices, model)
+  for turn, pick in picks {
+    expect_whole_view(session.reply_to("look"), offices, model)
+    expect_whole_view(session.reply_to("restart"), offices, Model(puzzle.start))
+    expect screen.read_seal(session.reply_to("undo")) == earlier.last().map(last => seal_of(last))
+
+    verdict = session.reply_to("permit")
+    expect screen.read_refusals(verdict) == refusals_of(model, offices.permit_office)
+    expect verdict.contains("G R A N T E D") == model.satisfies(offices.permit_office)
+
+    for (line, move) in commands {
+      expect_true_report(session.reply_to(line), offices, model, move)
+    }
+
+    accepted =
+      commands.filter_map(((line, move)) => model.moved(offices, move).map(next => (line, next)))
+    if accepted.is_empty() or (turn % 5 == 4 and not earlier.is_empty()) {
+      _ = session.respond("undo")
+      model = earlier.pop() else panic("the first move can be made")
+    } else {
+      (line, next) = accepted[Int(pick) % accepted.size]
+      _ = session.respond(line)
+      earlier.push(model)
+      model = next
+    }
+  }
 }
