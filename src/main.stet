@@ -16,6 +16,15 @@ Options is cli.Cli { level as "--level" }
 const random_seeds = 1_000_000
 
 fn main() -> u8 {
+  // The petition is the one that was asked for.
+  claim before generator.generate(dealt_seed, dealt_level) {
+    any cli.read<Options>(_, _, _, _, _) returned asked {
+      dealt_level == asked.level and (asked.seed is none or asked.seed == dealt_seed)
+    }
+  }
+
+  claim before Session.new(puzzle) { last generator.generate returned puzzle }
+
   options = cli.read<Options>("ministries") catch e { return cli.report(e) }
   seed = options.seed else Random.below(random_seeds)
   var session = Session(generator.generate(seed, options.level))

@@ -1,5 +1,8 @@
 // These tests run the real main on a simulated machine.
 import server/scenarios { becomes_true, run_command, start_command }
+import ./routes
+import ./screen
+import ./wax { Space, Wax }
 
 fn with_tool(scene: fn()) { scenarios.run(main, autostart: false, scene) }
 
@@ -9,6 +12,37 @@ test "a random petition can be dealt again by its number" with scenarios {
     expect first.exit_code == 0
     seed = first.stdout.cut_text("Petition ").1?.words().first() else panic("it has a number")
     expect run_command("--level easy --seed {seed}") == first
+  })
+}
+
+// The numbers are README.md's. The petition is rebuilt from the screen alone.
+test "each level deals a petition of its own length, which can be won from what's printed"
+    with scenarios {
+  (option, level, thickness, fewest, most) = each(
+    ("--level easy", "easy", 7, 5, 6),
+    ("--level normal", "normal", 6, 8, 10),
+    ("", "normal", 6, 8, 10),
+    ("--level hard", "hard", 7, 12, 15),
+  )
+  seed = each(2, -3)
+  with_tool(() => {
+    opening = run_command("--seed={seed} {option}").stdout
+    expect opening.contains("Petition {seed} ({level})\n")
+    expect opening.ends_with("again: --level {level} --seed {seed}\n")
+
+    directory = screen.read_directory(opening) else panic("the opening has the directory")
+    seal = screen.read_seal(opening) else panic("the opening has the seal")
+    expect seal.thickness == thickness
+
+    thumbprint = [0, 1, 2, 3, 4, 5].filter(at => seal.spaces[at] == :thumb).map(at => Space(at))
+    route = routes.solve(directory.offices, Wax(thumbprint, thickness)) else panic("it can be won")
+    expect fewest <= route.size <= most
+
+    lines = route.map(move => if move is :visit(ministry) { ministry.title } else { "remelt" })
+    played = run_command("--seed={seed} {option}", input: "{lines.join("\n")}\npermit\n")
+    expect played.stdout.contains(
+      "You took {route.size} moves and 0 hints. It can't be done in fewer."
+    )
   })
 }
 

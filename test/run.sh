@@ -31,4 +31,10 @@ grep -q 'You go home without a permit' out
 "$PROGRAM" < /dev/null > out
 grep -q 'To play this petition again' out
 
+# A folder can't be read as input.
+code=0
+"$PROGRAM" --seed 1 < . > out 2> errors || code=$?
+test $code -eq 1
+grep -q '^ministries: ' errors
+
 "$PROGRAM" --help | grep -q usage
