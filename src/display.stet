@@ -1,45 +1,115 @@
 // Draws the directory of ministries and the wax.
-import ./bureaucracy { Bureaucracy, Ministry }
+import ./bureaucracy { Bureaucracy, Clerk, Desk, Ministry }
 import ./prose
+import ./text_lemmas
 import ./wax { Mark, Space, Wax, space_count }
 
 // The wax goes in the last row, so that the player can see what each stamp would cover.
 pub fn directory(offices: Bureaucracy, wax: Wax) -> Text {
-  var rows: List<Text> = [row("Ministry", "Mark", "1 2 3 4 5 6", "Demands", "Refuses")]
-  for ministry in Ministry.all {
-    desk = offices.desk(ministry)
-    stamp = initials(space => if desk.covers.has(space) { ministry.mark } else { none })
-    rows.push(
-      row(
-        ministry.title,
-        ministry.mark.title,
-        stamp,
-        titles(desk.clerk.demands),
-        titles(desk.clerk.refuses),
-      )
-    )
+  claim every ministry: Ministry {
+    result.contains(ministry_row(ministry, offices.desk(ministry)))
   }
 
-  rows.push(row("(your wax)", "", initials(space => wax.spaces[space]), "", ""))
-  permit = offices.permit_office
-  goal = "The Permit Office demands {prose.marks(permit.demands)}, and refuses {prose.marks(permit.refuses)}."
-  "{rows.join("\n")}\n\n{prose.paragraph(goal)}"
+  claim result.contains(row("(your wax)", "", initials(wax.spaces), "", ""))
+  claim result.ends_with(prose.paragraph(goal(offices.permit_office)))
+
+  heading = row("Ministry", "Mark", "1 2 3 4 5 6", "Demands", "Refuses")
+  ministries = Ministry.all.map(ministry => ministry_row(ministry, offices.desk(ministry)))
+  your_wax = row("(your wax)", "", initials(wax.spaces), "", "")
+  table_text = "{heading}\n{ministries.join("\n")}\n{your_wax}"
+  proof text_lemmas.join_has_each(ministries, "\n")
+  prove every ministry: Ministry {
+    ministries[Int(ministry)] == ministry_row(ministry, offices.desk(ministry))
+  }
+
+  drawn = "{table_text}\n\n{prose.paragraph(goal(offices.permit_office))}"
+  prove appears_at(drawn, your_wax, table_text.size - your_wax.size)
+  drawn
+}
+
+fn ministry_row(ministry: Ministry, desk: Desk) -> Text {
+  claim result == row(
+    ministry.title,
+    ministry.mark.title,
+    initials(impression(ministry.mark, desk.covers)),
+    titles(desk.clerk.demands),
+    titles(desk.clerk.refuses),
+  )
+
+  stamp = initials(impression(ministry.mark, desk.covers))
+  row(
+    ministry.title,
+    ministry.mark.title,
+    stamp,
+    titles(desk.clerk.demands),
+    titles(desk.clerk.refuses),
+  )
+}
+
+fn goal(permit: Clerk) -> Text {
+  claim result.contains("demands {prose.marks(permit.demands)},")
+  claim result.contains("refuses {prose.marks(permit.refuses)}.")
+
+  "The Permit Office demands {prose.marks(permit.demands)}, and refuses {prose.marks(permit.refuses)}."
 }
 
 fn row(ministry: Str, mark: Str, spaces: Str, demands: Str, refuses: Str) -> Text {
   "  {ministry.pad_end(13)}{mark.pad_end(8)}{spaces}   {demands.pad_end(15)}{refuses}".trim_end()
 }
 
-fn titles(marks: [Mark]) -> Text { marks.map(mark => mark.title).join(", ") }
+fn titles(marks: [Mark]) -> Text {
+  claim every mark in marks { result.contains(mark.title) }
 
-fn initials(mark_at: fn(Space) -> Mark?) -> Text {
-  var letters = List<Text>()
-  for space in 0..space_count { letters.push(mark_at(space)?.title.first_bytes(1) else ".") }
+  names = marks.map(mark => mark.title)
+  proof text_lemmas.join_has_each(names, ", ")
+  names.join(", ")
+}
+
+// What the stamp would leave on blank wax.
+fn impression(mark: Mark, covers: [Space]) -> [Mark?; space_count] {
+  claim every space in 0..space_count {
+    result[space] == if covers.has(space) { some(mark) } else { none }
+  }
+
+  var spaces: [Mark?; space_count] = [none; space_count]
+  for space in covers { spaces[space] = mark }
+  spaces
+}
+
+fn initials(spaces: [Mark?; space_count]) -> Text {
+  claim result.size == 11
+  claim every space in 0..space_count {
+    result[2 * space] == if spaces[space] is some(mark) { mark.title[0] } else { '.' }
+  }
+
+  letters = spaces.map(mark => initial(mark))
+  proof text_lemmas.join_spaces_evenly(letters, " ", 1)
   letters.join(" ")
 }
 
+fn initial(space: Mark?) -> Text {
+  claim result.size == 1 and result[0] == if space is some(mark) { mark.title[0] } else { '.' }
+
+  space?.title.first_bytes(1) else "."
+}
+
+fn cell(space: Mark?) -> Text {
+  claim result.size == 5
+  claim if space is some(mark) { result.starts_with(mark.title) } else { result == "     " }
+
+  (space?.title else "").pad_end(5)
+}
+
 pub fn seal(wax: Wax) -> Text {
-  cells = wax.spaces.map(mark => (mark?.title else "").pad_end(5))
+  claim every space in 0..space_count {
+    appears_at(result, cell(wax.spaces[space]), 58 + 8 * space)
+  }
+
+  claim result.contains(" {wax.stamps_left} of {wax.thickness} stamps left")
+  claim result.ends_with(if wax.is_remelted { "remelt used" } else { "remelt unused" })
+
+  cells = wax.spaces.map(mark => cell(mark))
+  proof text_lemmas.join_spaces_evenly(cells, " | ", 5)
   remelt = if wax.is_remelted { "remelt used" } else { "remelt unused" }
   """
        .---1-------2-------3-------4-------5-------6---.

@@ -1,5 +1,6 @@
 // Small helpers for writing English sentences.
 import unicode/wrapping
+import ./text_lemmas
 import ./wax { Mark, Space }
 
 const line_width = 78
@@ -11,13 +12,23 @@ pub fn paragraph(text: Str, lead: Str = "") -> Text {
 }
 
 pub fn listed(items: [Text]) -> Text {
+  claim every item in items { result.contains(item) }
+
+  proof text_lemmas.join_has_each(items, " and ")
   if items.size <= 2 { return items.join(" and ") }
+  proof text_lemmas.join_has_each(items[..items.size - 1], ", ")
   items[..items.size - 1].join(", ") + " and " + items[items.size - 1]
 }
 
-pub fn marks(named: [Mark]) -> Text { listed(named.map(mark => "the {mark.title}")) }
+pub fn marks(named: [Mark]) -> Text {
+  claim every mark in named { result.contains("the {mark.title}") }
+
+  listed(named.map(mark => "the {mark.title}"))
+}
 
 pub fn spaces(named: [Space]) -> Text {
+  claim every space in named { result.contains("{space + 1}") }
+
   noun = if named.size == 1 { "space" } else { "spaces" }
   "{noun} {listed(named.map(space => "{space + 1}"))}"
 }
