@@ -1,6 +1,7 @@
 // What the clerks say, and what the player sees them do.
 import ./bureaucracy { Ministry, Objection }
 import ./prose
+import ./text_lemmas
 import ./wax { Mark, Space, Wax, space_count }
 
 table clerk(ministry: Ministry) -> Str {
@@ -21,10 +22,24 @@ pub fn greeting(ministry: Ministry) -> Text {
 
 // Gives each objection a line of its own.
 pub fn refusal(objections: [Objection], wax: Wax) -> Text {
-  objections.map(objection => prose.paragraph(complaint(objection, wax), "  Refused: ")).join("\n")
+  claim every objection in objections {
+    result.contains(prose.paragraph(complaint(objection, wax), "  Refused: "))
+  }
+
+  lines = objections.map(objection => prose.paragraph(complaint(objection, wax), "  Refused: "))
+  proof text_lemmas.join_has_each(lines, "\n")
+  lines.join("\n")
 }
 
 fn complaint(objection: Objection, wax: Wax) -> Text {
+  claim match objection {
+    :missing(mark) => result.contains("must see the {mark.title},")
+    :unwanted(mark) => result.contains("will not have the {mark.title},")
+      and result.contains("in {prose.spaces(spaces_showing(mark, wax))}.")
+    :too_thin => result.contains("too thin")
+    :already_remelted => result.contains("remelted once")
+  }
+
   match objection {
     :missing(mark) => "\"I must see the {mark.title}, and no space shows it.\""
     :unwanted(mark) => "\"I will not have the {mark.title}, and there it is in {prose.spaces(spaces_showing(mark, wax))}.\""
@@ -34,6 +49,8 @@ fn complaint(objection: Objection, wax: Wax) -> Text {
 }
 
 fn spaces_showing(mark: Mark, wax: Wax) -> List<Space> {
+  claim every space: Space { result.has(space) == (wax.spaces[space] == mark) }
+
   var found = List<Space>()
   for space in 0..space_count {
     if wax.spaces[space] == mark { found.push(space) }

@@ -16,7 +16,11 @@ pub type Game {
     routes.outcome(@puzzle.offices, @puzzle.start, @moves[..at]) == @earlier[at]
   }
 
-pub fn Game.new(take puzzle: Puzzle) -> Game { Game { wax: puzzle.start, puzzle } }
+pub fn Game.new(take puzzle: Puzzle) -> Game {
+  claim result.puzzle == puzzle and result.moves.is_empty() and result.wax == puzzle.start
+
+  Game { wax: puzzle.start, puzzle }
+}
 
 // Makes the move, or else returns the reasons why it's refused.
 pub fn Game.play(edit self, move: Move) -> List<Objection> {

@@ -13,7 +13,11 @@ pub type Status = playing | granted | abandoned
 pub type Session { game: Game, porter: Porter, pub readonly status: Status = :playing }
   claim if @status is :granted { @game.puzzle.offices.permit_office.approves(@game.wax) }
 
-pub fn Session.new(puzzle: Puzzle) -> Session { Session { game: Game(puzzle), porter: Porter() } }
+pub fn Session.new(puzzle: Puzzle) -> Session {
+  claim result.game.puzzle == puzzle and result.game.moves.is_empty() and result.status is :playing
+
+  Session { game: Game(puzzle), porter: Porter() }
+}
 
 const rules = """
   Your petition has one blob of wax, with six spaces. A clerk who sees every
@@ -22,10 +26,43 @@ const rules = """
   any space shows it. Each stamp wears the wax, but a refusal costs nothing.
   """
 
-pub fn Session.opening(self) -> Text { "{rules}\n\n{commands.help}\n\n{@look()}" }
+pub fn Session.opening(self) -> Text {
+  claim result.ends_with(@look())
+
+  "{rules}\n\n{commands.help}\n\n{@look()}"
+}
 
 pub fn Session.respond(edit self, line: Str) -> Text {
   proved require @status is :playing
+  spec offices = (old @game).puzzle.offices
+  spec typed = commands.parse(line)
+  claim @game.puzzle == old @game.puzzle
+
+  // The wax never changes without being drawn again, so the last seal on the screen is never stale.
+  claim if @game.wax != old @game.wax { result.ends_with(display.seal(@game.wax)) }
+  claim if typed is some(:look | :restart) { result.ends_with(@look()) }
+
+  claim match typed {
+    some(:move(move)) => if offices.after(old @game.wax, move) is some(next) {
+      @game.wax == next and @game.moves == old @game.moves + [move]
+    } else {
+      self == old self
+        and result.ends_with(clerks.refusal(offices.objections(@game.wax, move), @game.wax))
+    }
+    some(:permit) => if offices.permit_office.approves(old @game.wax) {
+      @status is :granted and @game == old @game
+    } else {
+      self == old self
+        and result.ends_with(clerks.refusal(offices.permit_office.objections(@game.wax), @game.wax))
+    }
+    some(:undo) => @game.moves == (old @game.moves)[..max(old @game.moves.size - 1, 0)]
+    some(:restart) => @game.moves.is_empty()
+    some(:hint | :look | :help | :quit) | none => @game == old @game
+  }
+
+  claim (@status is :abandoned) == (typed is some(:quit))
+  claim if @status is :granted { typed is some(:permit) }
+  claim @porter.hints_given == old @porter.hints_given + if typed is some(:hint) { 1 } else { 0 }
 
   command =
     commands.parse(line) else return "No office answers to that. Type help for the commands."
@@ -45,6 +82,9 @@ pub fn Session.respond(edit self, line: Str) -> Text {
 }
 
 fn Session.look(self) -> Text {
+  claim result.starts_with(display.directory(@game.puzzle.offices, @game.wax))
+  claim result.ends_with(display.seal(@game.wax))
+
   "{display.directory(@game.puzzle.offices, @game.wax)}\n\n{display.seal(@game.wax)}"
 }
 
