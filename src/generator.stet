@@ -22,8 +22,34 @@ const entrance_count = 2
 // Judging a Permit Office is cheap next to exploring the ministries, so each draw gets several.
 const permit_offices_per_draw = 30
 
+// The numbers that README.md gives, written apart from the table so that a slip in it shows.
+spec fn is_as_promised(puzzle: Puzzle, level: Level) -> Bool {
+  stamps = puzzle.start.thickness
+  moves = puzzle.solution.size
+  puzzle.start.stamps_left == stamps and not puzzle.start.is_remelted and match level {
+    :easy => stamps == 7 and 5 <= moves <= 6
+    :normal => stamps == 6 and 8 <= moves <= 10
+    :hard => stamps == 7 and 12 <= moves <= 15
+  }
+}
+
+spec fn can_be_reached(ministry: Ministry, offices: Bureaucracy, start: Wax) -> Bool {
+  any route: [Move] {
+    routes.outcome(offices, start, route) is not none and route.has(:visit(ministry))
+  }
+}
+
+spec fn is_fair(desk: Desk) -> Bool {
+  1 <= desk.clerk.demands.size <= 2
+    and 1 <= desk.clerk.refuses.size <= 2
+    and 2 <= desk.covers.size <= 3
+}
+
 // The same seed and level always give the same puzzle.
 pub fn generate(seed: Int, level: Level) -> Puzzle {
+  claim is_as_promised(result, level)
+  claim every ministry: Ministry { can_be_reached(ministry, result.offices, result.start) }
+
   var rng = random.new(seed)
   loop {
     if draw_puzzle(edit rng, level) is some(puzzle) { return puzzle }
@@ -31,16 +57,41 @@ pub fn generate(seed: Int, level: Level) -> Puzzle {
 }
 
 fn draw_puzzle(edit rng: Rng, level: Level) -> Puzzle? {
+  claim if result is some(puzzle) { is_as_promised(puzzle, level) }
+  claim if result is some(puzzle) {
+    every ministry: Ministry { can_be_reached(ministry, puzzle.offices, puzzle.start) }
+  }
+
   start = Wax(rng.sample(all_spaces, 2), level.thickness)
   var offices = Bureaucracy { desks: draw_desks(edit rng), permit_office: no_requirements() }
   reachable = routes.explore(offices, start)
   if not Mark.all.all(mark => reachable.any((wax, _) => wax.shows(mark))) { return none }
 
+  spec explored = offices
+  prove every ministry: Ministry { can_be_reached(ministry, explored, start) } by {
+    prove not start.shows(ministry.mark)
+    prove Mark.all.has(ministry.mark)
+    prove every wax, route in reachable {
+      if wax.shows(ministry.mark) { route.has(:visit(ministry)) }
+    } by {
+      routes.marks_come_from_visits(explored, start, route, ministry.mark)
+    }
+  }
+
   goals = reachable.filter_map((wax, route) => if suits(level, route) { wax } else { none })
   for goal in rng.sample(goals, permit_offices_per_draw) {
+    invariant offices.desks == explored.desks
+
     offices.permit_office = draw_permit_office(edit rng, goal, level) else continue
     if routes.nearest_approved(reachable, offices.permit_office) is some(route)
         and suits(level, route) {
+      prove every other: [Move] {
+        routes.outcome(offices, start, other) == routes.outcome(explored, start, other)
+      } by {
+        routes.only_desks_matter(offices, explored, start, other)
+      }
+
+      prove routes.is_shortest_win(offices, start, route)
       return Puzzle.verified(offices, start)
     }
   }
@@ -58,11 +109,15 @@ fn no_requirements() -> Clerk { Clerk { demands: [], refuses: [] } }
 // Ranks the ministries at random. Each demands marks from those below it, so that no ring of them
 // waits on one another.
 fn draw_desks(edit rng: Rng) -> [Desk; ministry_count] {
+  claim every desk in result { is_fair(desk) }
+
   var ranking = copy Ministry.all
   rng.shuffle(edit ranking)
 
   var desks = [Desk { clerk: no_requirements(), covers: [] }; ministry_count]
   for rank, ministry in ranking {
+    invariant every done in ranking[..rank] { is_fair(desks[Int(done)]) }
+
     demands: List<Mark> = if rank < entrance_count {
       [:thumb]
     } else {
@@ -70,8 +125,14 @@ fn draw_desks(edit rng: Rng) -> [Desk; ministry_count] {
     }
 
     others = Mark.all.filter(mark => mark != ministry.mark and not demands.has(mark))
+    prove 1 <= demands.size <= 2
+    prove every mark in demands { mark == demands[0] or mark == demands[demands.size - 1] }
+
+    // At most three marks are ruled out, so one of any four is left.
+    prove others.has(:acorn) or others.has(:bell) or others.has(:crown) or others.has(:dodo)
     refuses = draw_marks(edit rng, others, one_or_two(edit rng))
     covers = rng.sample(all_spaces, 1 + one_or_two(edit rng)).sorted()
+    prove 1 <= refuses.size <= 2 and 2 <= covers.size <= 3
     desks[Int(ministry)] = Desk { clerk: Clerk { demands, refuses }, covers }
   }
 

@@ -14,6 +14,8 @@ fn expect_good_puzzle(seed: Int, level: Level) {
     expect not desk.clerk.demands.is_empty() and not desk.clerk.refuses.is_empty()
     expect not desk.clerk.demands.any(mark => desk.clerk.refuses.has(mark))
     expect 2 <= desk.covers.size <= 3
+    expect Set.of(desk.covers).size == desk.covers.size
+    expect [desk.clerk.demands, desk.clerk.refuses].all(marks => Set.of(marks).size == marks.size)
   }
 }
 

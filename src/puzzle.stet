@@ -15,6 +15,12 @@ pub type Puzzle {
 
 // This is the only way to make a Puzzle. It returns none if the permit is out of reach.
 pub fn Puzzle.verified(offices: Bureaucracy, start: Wax) -> Puzzle? {
+  claim if result is some(puzzle) {
+    puzzle.offices == offices and puzzle.start == start
+  } else {
+    every route: [Move] { not routes.wins(offices, start, route) }
+  }
+
   solution = try routes.solve(offices, start)
   Puzzle { offices, start, solution }
 }

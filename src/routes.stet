@@ -2,7 +2,7 @@
 part search_proof
 
 import ./bureaucracy { Bureaucracy, Clerk, Ministry, Move }
-import ./wax { Wax }
+import ./wax { Mark, Wax }
 
 const all_moves: List<Move> = Ministry.all.map(ministry => Move.visit(ministry)) + [Move.remelt]
 
@@ -36,12 +36,43 @@ pub proof fn wax_runs_out(offices: Bureaucracy, start: Wax, route: [Move]) {
   if not route.is_empty() { wax_runs_out(offices, start, route[..route.size - 1]) }
 }
 
+// Only a visit puts a mark on the wax, so a thumbprint that's gone never comes back.
+pub proof fn marks_come_from_visits(offices: Bureaucracy, start: Wax, route: [Move], mark: Mark) {
+  claim if outcome(offices, start, route) is some(end)
+      and end.shows(mark)
+      and not start.shows(mark) {
+    mark != :thumb
+      and any ministry: Ministry { ministry.mark == mark and route.has(:visit(ministry)) }
+  }
+
+  if not route.is_empty() {
+    marks_come_from_visits(offices, start, route[..route.size - 1], mark)
+  }
+}
+
+// The Permit Office has no say in where a route leads.
+pub proof fn only_desks_matter(one: Bureaucracy, other: Bureaucracy, start: Wax, route: [Move]) {
+  require one.desks == other.desks
+  claim outcome(one, start, route) == outcome(other, start, route)
+
+  if not route.is_empty() {
+    only_desks_matter(one, other, start, route[..route.size - 1])
+  }
+}
+
 // Returns every state that the wax can reach, with a shortest route to it. The nearest come first.
 pub fn explore(offices: Bureaucracy, start: Wax) -> Map<Wax, List<Move>> {
   claim every wax, route in result { outcome(offices, start, route) == wax }
   claim result.has(start) and result[start].is_empty()
   claim every at in 0..result.size { is_expanded(offices, result, at) }
   claim is_nearest_first(result)
+  claim every other: [Move] {
+    if outcome(offices, start, other) is some(end) {
+      result.has(end) and result[end].size <= other.size
+    }
+  } by {
+    no_route_is_missed(offices, start, result, other)
+  }
 
   // A Map keeps its entries in order, so those from `done` on are the search's queue.
   var found = Map<Wax, List<Move>>(), done = 0
@@ -103,14 +134,5 @@ pub fn solve(offices: Bureaucracy, start: Wax) -> List<Move>? {
     if wins(offices, start, other) { result is some(route) and route.size <= other.size }
   }
 
-  reachable = explore(offices, start)
-  prove every other: [Move] {
-    if outcome(offices, start, other) is some(end) {
-      reachable.has(end) and reachable[end].size <= other.size
-    }
-  } by {
-    no_route_is_missed(offices, start, reachable, other)
-  }
-
-  nearest_approved(reachable, offices.permit_office)
+  nearest_approved(explore(offices, start), offices.permit_office)
 }

@@ -30,7 +30,11 @@ pub type Wax {
 
 // Returns fresh wax, with the petitioner's thumbprint on these spaces.
 pub fn Wax.new(thumbprint: [Space], thickness: Size) -> Wax {
-  claim result.stamps_left == thickness and not result.is_remelted
+  claim every space in 0..space_count {
+    result.spaces[space] == if thumbprint.has(space) { some(Mark.thumb) } else { none }
+  }
+
+  claim result.thickness == thickness and result.stamps_left == thickness and not result.is_remelted
 
   Wax {
     spaces: overlaid([none; space_count], :thumb, thumbprint),
