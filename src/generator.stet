@@ -47,6 +47,7 @@ spec fn is_fair(desk: Desk) -> Bool {
 
 // The same seed and level always give the same puzzle.
 pub fn generate(seed: Int, level: Level) -> Puzzle {
+  claim never panics
   claim is_as_promised(result, level)
   claim every ministry: Ministry { can_be_reached(ministry, result.offices, result.start) }
 

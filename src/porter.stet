@@ -12,8 +12,11 @@ pub type Porter {
 
 pub fn Porter.new() -> Porter { Porter {} }
 
+// This is the one panic that `Session.respond` allows. It takes 2^63 hints.
+fn lose_count() -> never { panic("the count of hints fits in an Int") }
+
 pub fn Porter.hint(edit self, game: Game) -> Text {
-  @hints_given += 1
+  @hints_given = @hints_given.checked_add(1) else lose_count()
   match hints.advise(game) {
     :take_back(count) => prose.paragraph(
       "The porter shakes his head. \"No order of visits leads from that wax to the permit. Undo {count.with_noun("move", "moves")}, and there's still a way.\""
@@ -33,6 +36,11 @@ pub fn Porter.hint(edit self, game: Game) -> Text {
 }
 
 fn shared_ending(first: [Move], second: [Move]) -> Int {
+  claim 0 <= result <= min(first.size, second.size)
+  claim first.last_items(result) == second.last_items(result)
+  claim result == min(first.size, second.size)
+    or first[first.size - 1 - result] != second[second.size - 1 - result]
+
   var count = 0
   while count < min(first.size, second.size)
       and first[first.size - 1 - count] == second[second.size - 1 - count] {
@@ -44,6 +52,7 @@ fn shared_ending(first: [Move], second: [Move]) -> Int {
 
 fn explain_ending(game: Game, route: [Move], count: Int) -> Text {
   proved require routes.is_shortest_win(game.puzzle.offices, game.wax, route)
+  proved require 1 <= count <= route.size
 
   var lines: List<Text> = ["The porter counts backward from the permit on his fingers."]
   untold = route.size - count
@@ -64,6 +73,8 @@ fn explain_ending(game: Game, route: [Move], count: Int) -> Text {
 }
 
 fn explain(move: Move, reason: Reason) -> Text {
+  proved require reason.objection is not :already_remelted
+
   action = match move {
     :visit(ministry) => ministry.title
     :remelt => "remelt"

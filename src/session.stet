@@ -27,6 +27,7 @@ const rules = """
   """
 
 pub fn Session.opening(self) -> Text {
+  claim never panics
   claim result.ends_with(@look())
 
   "{rules}\n\n{commands.help}\n\n{@look()}"
@@ -36,6 +37,7 @@ pub fn Session.respond(edit self, line: Str) -> Text {
   proved require @status is :playing
   spec offices = (old @game).puzzle.offices
   spec typed = commands.parse(line)
+  claim never panics except [porter.lose_count]
   claim @game.puzzle == old @game.puzzle
 
   // The wax never changes without being drawn again, so the last seal on the screen is never stale.
