@@ -48,9 +48,18 @@ test "hints start again when the route has a different ending" {
   expect porter.hint(game_after([])).contains("leaves 4 earlier moves")
 }
 
+test "hints resume from the part of the ending that's still the same" {
+  var porter = Porter { told: [:visit(:ink), :visit(:customs), :visit(:delays)] }
+  expect porter.hint(game_after([])).contains("leaves 3 earlier moves")
+}
+
 test "a stuck player is told how far to go back" {
   var porter = Porter()
   expect porter.hint(game_after([:remelt])).contains("Undo 1 move,")
+
+  astray: List<Move> = [:visit(:agriculture), :visit(:bridges), :visit(:delays)]
+  expect porter.hint(game_after(astray)).contains("Undo 1 move,")
+  expect porter.hint(game_after(astray + [:remelt])).contains("Undo 2 moves,")
 }
 
 expect explain(:visit(:ink), Reason { office: :ministry(:delays), objection: :unwanted(:eel) })

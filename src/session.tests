@@ -81,7 +81,10 @@ test "a player who reads only the hints wins, after any false start" (
   var hint = session.respond("hint")
   if hint.replace("\n", " ").cut_text("Undo ").1 is some(rest) {
     count = rest.cut(' ').0.to_int() else panic("the hint has a count")
-    _ = session.enter("undo ".repeat(count))
+    for _ in 0..count {
+      expect session.reply_to("hint").contains("No order of visits")
+      _ = session.respond("undo")
+    }
   }
 
   hint = session.enter("hint ".repeat(14))
