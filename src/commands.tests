@@ -9,6 +9,22 @@ expect parse("REMELT") == :move(:remelt)
 expect parse("visit Permit Office") == :permit
 expect parse("help") == :help
 
+test "each command goes by its word, and by the short forms in NOTES.md" {
+  (words, command) = each(
+    ("permit p", Command.permit),
+    ("remelt melt r", Command.move(:remelt)),
+    ("hint", Command.hint),
+    ("undo u", Command.undo),
+    ("restart", Command.restart),
+    ("look l", Command.look),
+    ("help ?", Command.help),
+    ("quit q", Command.quit),
+  )
+  for word in words.words() {
+    expect parse(word) == command and parse(word.upper_ascii()) == command
+  }
+}
+
 test "anything else isn't a command" {
   expect parse(each("", "visit", "thumb", "a b", "inks", "visit remelt", "é")) is none
 }

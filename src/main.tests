@@ -15,6 +15,13 @@ test "a random petition can be dealt again by its number" with scenarios {
   })
 }
 
+test "without a seed, the petition varies" with scenarios {
+  with_tool(() => {
+    openings = List.filled_by(3, _ => run_command("--level easy").stdout)
+    expect Set.of(openings).size > 1
+  })
+}
+
 // The numbers are README.md's. The petition is rebuilt from the screen alone.
 test "each level deals a petition of its own length, which can be won from what's printed"
     with scenarios {

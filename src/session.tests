@@ -51,10 +51,26 @@ test "the permit ends the game, with a score" {
   (route, score) = each(
     ("a b c remelt d", "You took 5 moves and 0 hints. It can't be done in fewer."),
     ("hint restart a b c remelt d d", "You took 6 moves and 1 hint. It can be done in 5."),
+    (
+      "permit a undo a d hint hint b c remelt d d d",
+      "You took 7 moves and 2 hints. It can be done in 5.",
+    ),
   )
   var session = Session(small_puzzle())
   expect session.enter("{route} permit").ends_with(score)
   expect session.status == :granted
+}
+
+test "the opening and the help list each command, and name the spaces that a remelt spares" {
+  session = Session(small_puzzle())
+  printed = each(session.opening(), session.reply_to("help"))
+  for word in "permit remelt hint undo restart look help quit".words() {
+    expect printed.contains("\n  {word} ")
+  }
+
+  remelt =
+    printed.lines().first_where(line => line.starts_with("  remelt ")) else panic("it's listed")
+  expect screen.spaces_in(remelt) == [2, 3]
 }
 
 test "undo takes back accepted moves, and passes over refusals" {
