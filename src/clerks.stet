@@ -1,7 +1,6 @@
 // What the clerks say, and what the player sees them do.
 import ./bureaucracy { Ministry, Objection }
 import ./prose
-import ./text_lemmas
 import ./wax { Mark, Space, Wax, space_count }
 
 table clerk(ministry: Ministry) -> Str {
@@ -27,7 +26,6 @@ pub fn refusal(objections: [Objection], wax: Wax) -> Text {
   }
 
   lines = objections.map(objection => prose.paragraph(complaint(objection, wax), "  Refused: "))
-  proof text_lemmas.join_has_each(lines, "\n")
   lines.join("\n")
 }
 

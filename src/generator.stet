@@ -70,7 +70,6 @@ fn draw_puzzle(edit rng: Rng, level: Level) -> Puzzle? {
 
   spec explored = offices
   prove every ministry: Ministry { can_be_reached(ministry, explored, start) } by {
-    prove not start.shows(ministry.mark)
     prove Mark.all.has(ministry.mark)
     prove every wax, route in reachable {
       if wax.shows(ministry.mark) { route.has(:visit(ministry)) }
@@ -81,6 +80,7 @@ fn draw_puzzle(edit rng: Rng, level: Level) -> Puzzle? {
 
   goals = reachable.filter_map((wax, route) => if suits(level, route) { wax } else { none })
   for goal in rng.sample(goals, permit_offices_per_draw) {
+    // Only the Permit Office is redrawn, so `reachable` stays true.
     invariant offices.desks == explored.desks
 
     offices.permit_office = draw_permit_office(edit rng, goal, level) else continue
@@ -127,7 +127,6 @@ fn draw_desks(edit rng: Rng) -> [Desk; ministry_count] {
 
     others = Mark.all.filter(mark => mark != ministry.mark and not demands.has(mark))
     prove 1 <= demands.size <= 2
-    prove every mark in demands { mark == demands[0] or mark == demands[demands.size - 1] }
 
     // At most three marks are ruled out, so one of any four is left.
     prove others.has(:acorn) or others.has(:bell) or others.has(:crown) or others.has(:dodo)

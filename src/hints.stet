@@ -99,6 +99,8 @@ pub fn reason_for(offices: Bureaucracy, start: Wax, route: [Move], skipped: Int)
   }
 
   proof a_refused_permit_explains(offices, start, route, skipped, wax)
+
+  // No ministry refused the shorter route. It can't win, so the Permit Office has to object.
   prove not wins(offices, start, shorter)
   objection = offices.permit_office.objections(wax).first()
     else panic("a shortest route has no move to spare")

@@ -14,7 +14,6 @@ pub fn paragraph(text: Str, lead: Str = "") -> Text {
 pub fn listed(items: [Text]) -> Text {
   claim every item in items { result.contains(item) }
 
-  proof text_lemmas.join_has_each(items, " and ")
   if items.size <= 2 { return items.join(" and ") }
   proof text_lemmas.join_has_each(items[..items.size - 1], ", ")
   items[..items.size - 1].join(", ") + " and " + items[items.size - 1]

@@ -106,7 +106,6 @@ fn expand(offices: Bureaucracy, start: Wax, edit found: Map<Wax, List<Move>>, at
   wax = copy found.key_at(at)
   route = copy found.value_at(at)
   for tried, move in all_moves {
-    invariant every state, way in found { outcome(offices, start, way) == state }
     invariant every _, way in found { way.size <= route.size + 1 }
     invariant every earlier in all_moves[..tried] {
       has_step(offices, found, wax, earlier, route.size + 1)
