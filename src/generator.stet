@@ -50,6 +50,7 @@ pub fn generate(seed: Int, level: Level) -> Puzzle {
   claim never panics
   claim is_as_promised(result, level)
   claim every ministry: Ministry { can_be_reached(ministry, result.offices, result.start) }
+  claim every desk in result.offices.desks { is_fair(desk) }
 
   var rng = random.new(seed)
   loop {
@@ -61,6 +62,10 @@ fn draw_puzzle(edit rng: Rng, level: Level) -> Puzzle? {
   claim if result is some(puzzle) { is_as_promised(puzzle, level) }
   claim if result is some(puzzle) {
     every ministry: Ministry { can_be_reached(ministry, puzzle.offices, puzzle.start) }
+  }
+
+  claim if result is some(puzzle) {
+    every desk in puzzle.offices.desks { is_fair(desk) }
   }
 
   start = Wax(rng.sample(all_spaces, 2), level.thickness)
