@@ -18,6 +18,8 @@
 5. Every petition that I'm dealt can be won.
 6. A hint never misleads me. It works backward from the permit along a route that wins from where I
    stand, and says that I'm stuck only if I am.
+7. I can plan from what's printed. The directory leaves out nothing that an office demands or
+   refuses, and the seal and each refusal describe the wax as it is now.
 
 ## Other rules
 - A visit or a remelt is one move. Refusals, moves that were undone and presenting the petition

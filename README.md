@@ -45,25 +45,68 @@ the wax, but a refusal costs nothing. Type one command on each line.
 
 ## What's proved
 
+**The rules**
+
 - A stamp replaces exactly the spaces it covers. A remelt wipes exactly the four outer spaces.
 - A ministry admits you exactly when the wax shows all that it demands, shows nothing that it
   refuses, and can take a stamp. The permit is granted by the same test, without the stamp.
 - A refused move changes nothing and has at least one reason. Each reason is a requirement that's
   really unmet, and a clerk's reasons include every mark that's missing or unwanted.
-- Every stamp wears the wax, and no series of moves remelts it twice. Whatever you undo, your wax
-  is what your remaining moves make of the fresh wax.
-- Every petition that's dealt can be won, and not in fewer moves than its recorded best.
-- The route behind a hint wins from where you stand. You're found to be stuck only if no route
-  wins, and then there's a winning route from the point that you're sent back to.
+- Every stamp wears the wax, and no series of moves remelts it twice. A thumbprint that's gone is
+  never pressed again.
+- `undo` takes back just the last move, and `restart` all of them. Your wax is always what your
+  remaining moves make of the fresh wax. `hint`, `look` and `help` leave the game as it is.
+
+**The petitions**
+
+- The petition that you play is the one that's dealt for your `--level` and `--seed`.
+- Every petition can be won, and not in fewer moves than its recorded best. It has the number of
+  stamps and the fewest moves that the table above gives for its level.
+- Each ministry can be reached by some order of visits. It lists one or two demands, one or two
+  refusals, and two or three spaces.
+
+**The hints**
+
+- The route behind a hint wins from where you stand, and no shorter one does.
+- The reason found for each move is true. Either the move presses a mark that a later office
+  demands, or it covers or wipes a space whose mark a later office refuses, or it's the remelt and
+  a ministry comes later.
+- You're found to be stuck only if no route wins. The point that you're sent back to is the latest
+  one from which a route does.
+
+The proof stops at the route, the reasons and the number of moves to undo. That `hint` prints them,
+and in what words, is only tested.
+
+**The screen**
+
+- Any reply that changes the wax ends with the seal, drawn from the wax as it now is. The opening,
+  `look` and `restart` end with your petition's directory and the seal, both for the present wax.
+- The seal has each space's mark in its place, the stamps that are left, and whether the remelt is
+  used.
+- The directory has a row for each ministry, made from its stamp and from every mark that it demands
+  or refuses. It also has a row for your wax, and a sentence with each of the Permit Office's marks.
+- A refusal has a sentence for each reason. It names the mark, and for an unwanted mark, every space
+  of the present wax that shows it.
+
+The proof stops where a row is padded into columns, and where a sentence is wrapped into lines.
+Those two steps are only tested, and so is that nothing more is listed than should be.
+
+**Crashes**
+
+- Dealing a petition, writing the opening and answering a line never panic, except that the count of
+  hints would overflow at 2^63. This leaves out running out of memory, and the reading and printing
+  in src/main.stet, whose guards are checked as the game runs.
 
 ## What's only tested
 
-- Reading commands, drawing the wax, and putting refusals, hints and scores into words. The tests
-  win games by following the printed hints.
-- The reason that a hint gives for each move, and that a stuck player is sent back no further than
-  is needed.
-- That petitions have their level's length, and that the generator finds one at all. It draws until
-  it does, which took under half a second for each of 1,500 hard seeds.
-- That the game doesn't crash. Indexes and arithmetic that aren't proved safe are checked as it runs.
+- Reading the options, and which command a typed line stands for. The proofs start from the result.
+- That each reply is printed, and the exit codes.
+- The words for an approval, a remelt, a hint, the help and the score, and how far back each hint
+  reaches. The tests win games by following the printed hints.
+- That normal and hard petitions need the remelt, and that a ministry lists no mark or space twice.
+- That the generator finds a petition at all. It draws until it does, which took under half a second
+  for each of 1,500 hard seeds.
 
-Random games are also compared, move by move, with a plain model of the rules in src/model.tests.
+Random games are also compared, move by move, with a plain model of the rules in src/model.tests. In
+some of them, src/screen.tests reads the printed directory, seal and refusals back as a player
+would, and they have to agree with the model exactly.
