@@ -85,3 +85,12 @@ test "a whole game is won, and nothing is read after it" with scenarios {
       """)
   })
 }
+
+test "a hint doesn't say that a move blots out a mark which it leaves showing" with scenarios {
+  with_tool(() => {
+    // The Goose is in spaces 4 and 5, and the ribbon shields space 4 from the remelt.
+    hints = run_command("--seed 1", input: "g\nc\nb\n" + "hint\n".repeat(5)).stdout
+    expect hints.contains("Delays, to blot out the Goose that Agriculture refuses.")
+    expect not hints.contains("remelt, to blot out the Goose")
+  })
+}
