@@ -16,6 +16,8 @@ pub fn Model.new(wax: Wax) -> Model {
 
 pub fn Model.sees(self, mark: Mark) -> Bool { @piles.any(pile => pile.last() == mark) }
 
+pub fn Model.spaces_showing(self, mark: Mark) -> Int { @piles.count(pile => pile.last() == mark) }
+
 pub fn Model.satisfies(self, clerk: Clerk) -> Bool {
   clerk.demands.all(mark => @sees(mark)) and clerk.refuses.all(mark => not @sees(mark))
 }

@@ -1,4 +1,8 @@
+import ./bureaucracy { Bureaucracy }
+import ./generator { Level }
+import ./model { Model }
 import ./samples { small_puzzle }
+import ./screen { Purpose, Step }
 
 fn Porter.ask(edit self, game: Game, times: Int) -> Text {
   for _ in 1..times { _ = @hint(game) }
@@ -64,3 +68,71 @@ test "a stuck player is told how far to go back" {
 
 expect explain(:visit(:ink), Reason { office: :ministry(:delays), objection: :unwanted(:eel) })
   == "Ink, to blot out the Eel that Delays refuses."
+
+fn does_its_job(purpose: Purpose, before: Model, after: Model) -> Bool {
+  match purpose {
+    :press(mark) => after.spaces_showing(mark) > before.spaces_showing(mark)
+    :hide(mark) => before.sees(mark) and not after.sees(mark)
+    :shrink(mark) => 0 < after.spaces_showing(mark) < before.spaces_showing(mark)
+    :restore => after.stamps < before.stamps
+  }
+}
+
+// A player who leaves out the step gets as far as the office that it names, and is refused as told.
+fn is_needed(step: Step, later: [Step], offices: Bureaucracy, before: Model) -> Bool {
+  var model = copy before, done = 0
+  while done < later.size {
+    model = model.moved(offices, later[done].move) else break
+    done += 1
+  }
+
+  if later.get(done)?.move != step.ministry.map(ministry => Move.visit(ministry)) { return false }
+  clerk =
+    step.ministry.map(ministry => offices.desks[Int(ministry)].clerk) else offices.permit_office
+  match step.purpose {
+    :press(mark) => clerk.demands.has(mark) and not model.sees(mark)
+    :hide(mark) | :shrink(mark) => clerk.refuses.has(mark) and model.sees(mark)
+    :restore => step.ministry is not none and model.stamps == model.thickness
+  }
+}
+
+fn expect_true_hints(seed: Int, level: Level, false_start: [Move]) {
+  var game = Game(generator.generate(seed, level)), porter = Porter()
+  for move in false_start { _ = game.play(move) }
+  while hints.advise(game) is :take_back(_) { _ = game.undo() }
+  offices = game.puzzle.offices
+  var model = Model(game.wax)
+  if model.satisfies(offices.permit_office) {
+    expect porter.hint(game).contains("Take it to the Permit Office.")
+    return
+  }
+
+  // Each hint repeats the one before it, and adds just one move.
+  var hint = screen.read_hint(porter.hint(game))
+  expect hint.steps.size == 1
+  while hint.untold > 0 {
+    longer = screen.read_hint(porter.hint(game))
+    expect longer.steps[1..] == hint.steps and longer.untold == hint.untold - 1
+    hint = longer
+  }
+
+  for at, step in hint.steps {
+    next = model.moved(offices, step.move) else panic("a hinted move is allowed")
+    expect does_its_job(step.purpose, model, next)
+    expect is_needed(step, hint.steps[at + 1..], offices, model)
+    model = next
+  }
+
+  expect model.satisfies(offices.permit_office)
+}
+
+test "all that the porter says of a route comes true in the model" (
+  seed: Int,
+  false_start: List<Move>,
+) {
+  expect_true_hints(seed, each(Level.easy, Level.normal), false_start)
+}
+
+test "all that the porter says of a long route comes true in the model" {
+  expect_true_hints(each(1..=8), :hard, [])
+}

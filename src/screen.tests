@@ -1,5 +1,5 @@
 // Reads back what the game prints, as a player does. It calls none of the code that draws.
-import ./bureaucracy { Bureaucracy, Clerk, Desk, Ministry, Objection, ministry_count }
+import ./bureaucracy { Bureaucracy, Clerk, Desk, Ministry, Move, Objection, ministry_count }
 import ./wax { Mark, Space }
 
 pub data Seal { spaces: List<Mark?>, stamps_left: Int, thickness: Int, is_remelted: Bool }
@@ -7,6 +7,13 @@ pub data Directory { offices: Bureaucracy, your_wax: List<Mark?> }
 
 // `spaces` is where the clerk points.
 pub data Refusal { objection: Objection, spaces: List<Space> }
+
+// `steps` is in the order of play, and `untold` moves come before them.
+pub data Hint { steps: List<Step>, untold: Int }
+
+// `ministry` is the one that needs the move, or none for the Permit Office.
+pub data Step { move: Move, purpose: Purpose, ministry: Ministry? }
+pub type Purpose = press(Mark) | hide(Mark) | shrink(Mark) | restore
 
 const separators = ascii_set(" \n,.\"")
 
@@ -92,4 +99,38 @@ pub fn read_refusals(printed: Str) -> List<Refusal> {
 
     Refusal { objection, spaces: spaces_in(complaint) }
   })
+}
+
+// Reads a hint that names some moves.
+pub fn read_hint(printed: Str) -> Hint {
+  (listing, some(closing)) = unwrapped(printed).cut('"') else panic("the porter has a last word")
+  sentences = listing.split_text(": ").list()[1..].map(rest => rest.cut('.').0)
+  Hint {
+    steps: sentences.reversed().map(sentence => read_step(sentence)),
+    untold: match closing.words().list() {
+      ["And", "that's", "your", "next", ..] => 0
+      ["That", "leaves", count, ..] => count.to_int() else panic("it's a number")
+      else => panic("the porter says how many moves are left to find")
+    },
+  }
+}
+
+fn read_step(sentence: Str) -> Step {
+  (action, some(why)) = sentence.cut_text(", ") else panic("a move has a reason")
+  purpose: Purpose = match marks_in(why) {
+    [mark] if why.starts_with("for the") and why.ends_with("demands") => :press(mark)
+    [mark] if why.starts_with("to blot out the") and why.ends_with("refuses") => :hide(mark)
+    [mark] if why.starts_with("to blot out part of") and why.ends_with("refuses") => :shrink(mark)
+    [] if why.contains("too thin") => :restore
+    else => panic("a reason names one requirement")
+  }
+
+  ministry = ministry_in(why)
+  expect (ministry is none) == why.contains("the Permit Office")
+  if action == "remelt" { return Step { move: :remelt, purpose, ministry } }
+  Step { move: :visit(ministry_in(action) else panic("it's a visit")), purpose, ministry }
+}
+
+fn ministry_in(text: Str) -> Ministry? {
+  Ministry.all.first_where(ministry => text.words().has(ministry.title))
 }
