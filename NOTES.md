@@ -32,6 +32,8 @@
   be reached by some order of visits.
 - Hints follow a shortest route. If a move changes how that route ends, they resume from the part
   that's still the same.
+- A hint says that a move will "blot out" a mark only if no space shows it afterward. Otherwise it
+  says "blot out part of".
 - Commands ignore case. The start of a ministry's name will do, and `visit` may come before it.
   `p`, `r`, `u`, `l`, `q` and `?` stand for permit, remelt, undo, look, quit and help, and `melt`
   for remelt. `h` is Heraldry.

@@ -92,5 +92,6 @@ test "a hint doesn't say that a move blots out a mark which it leaves showing" w
     hints = run_command("--seed 1", input: "g\nc\nb\n" + "hint\n".repeat(5)).stdout
     expect hints.contains("Delays, to blot out the Goose that Agriculture refuses.")
     expect not hints.contains("remelt, to blot out the Goose")
+    expect hints.contains("remelt, to blot out part of the Goose that Agriculture refuses.")
   })
 }

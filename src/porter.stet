@@ -4,6 +4,7 @@ import ./game { Game }
 import ./hints { Reason }
 import ./prose
 import ./routes
+import ./wax { Wax }
 
 pub type Porter {
   told: List<Move> = [],  // the end of a route, as far back as the porter has given it away
@@ -59,7 +60,8 @@ fn explain_ending(game: Game, route: [Move], count: Int) -> Text {
   for at in reverse untold..route.size {
     lead = if at == route.size - 1 { "  Last of all: " } else { "  Before that: " }
     reason = hints.reason_for(game.puzzle.offices, game.wax, route, at)
-    lines.push(prose.paragraph(explain(route[at], reason), lead))
+    after = hints.wax_after(game.puzzle.offices, game.wax, route, at + 1)
+    lines.push(prose.paragraph(explain(route[at], reason, after), lead))
   }
 
   lines.push(
@@ -72,7 +74,8 @@ fn explain_ending(game: Game, route: [Move], count: Int) -> Text {
   lines.join("\n")
 }
 
-fn explain(move: Move, reason: Reason) -> Text {
+// `after` is the wax that the move leaves.
+fn explain(move: Move, reason: Reason, after: Wax) -> Text {
   proved require reason.objection is not :already_remelted
 
   action = match move {
@@ -87,6 +90,8 @@ fn explain(move: Move, reason: Reason) -> Text {
 
   purpose = match reason.objection {
     :missing(mark) => "for the {mark.title} that {office} demands"
+    :unwanted(mark) if after.shows(mark) =>
+      "to blot out part of the {mark.title} that {office} refuses"
     :unwanted(mark) => "to blot out the {mark.title} that {office} refuses"
     :too_thin => "or the wax will be too thin for {office}"
     :already_remelted => panic("no office objects to a remelt")

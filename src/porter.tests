@@ -1,7 +1,7 @@
 import ./bureaucracy { Bureaucracy }
 import ./generator { Level }
 import ./model { Model }
-import ./samples { small_puzzle }
+import ./samples { small_puzzle, small_wax }
 import ./screen { Purpose, Step }
 
 fn Porter.ask(edit self, game: Game, times: Int) -> Text {
@@ -66,8 +66,14 @@ test "a stuck player is told how far to go back" {
   expect porter.hint(game_after(astray + [:remelt])).contains("Undo 2 moves,")
 }
 
-expect explain(:visit(:ink), Reason { office: :ministry(:delays), objection: :unwanted(:eel) })
-  == "Ink, to blot out the Eel that Delays refuses."
+test "a move blots out a mark, or only part of it" {
+  reason = Reason { office: :ministry(:delays), objection: :unwanted(:eel) }
+  before = small_wax().stamped(:eel, [2, 3])
+  expect explain(:visit(:ink), reason, before.stamped(:ibis, [2, 3]))
+    == "Ink, to blot out the Eel that Delays refuses."
+  expect explain(:visit(:ink), reason, before.stamped(:ibis, [3, 4]))
+    == "Ink, to blot out part of the Eel that Delays refuses."
+}
 
 fn does_its_job(purpose: Purpose, before: Model, after: Model) -> Bool {
   match purpose {
