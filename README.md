@@ -51,7 +51,8 @@ the wax, but a refusal costs nothing. Type one command on each line.
 - A ministry admits you exactly when the wax shows all that it demands, shows nothing that it
   refuses, and can take a stamp. The permit is granted by the same test, without the stamp.
 - A refused move changes nothing and has at least one reason. Each reason is a requirement that's
-  really unmet, and a clerk's reasons include every mark that's missing or unwanted.
+  really unmet, and a clerk's reasons include every mark that's missing or unwanted, and wax that's
+  too thin.
 - Every stamp wears the wax, and no series of moves remelts it twice. A thumbprint that's gone is
   never pressed again.
 - `undo` takes back just the last move, and `restart` all of them. Your wax is always what your
@@ -68,9 +69,9 @@ the wax, but a refusal costs nothing. Type one command on each line.
 **The hints**
 
 - The route behind a hint wins from where you stand, and no shorter one does.
-- The reason found for each move is true. Either the move presses a mark that a later office
-  demands, or it covers or wipes a space whose mark a later office refuses, or it's the remelt and
-  a ministry comes later.
+- The reason found for each move is true. If you left that move out, you'd get as far as the office
+  that it names, and be refused for that reason. And the move presses the mark that's demanded, or
+  covers or wipes at least one space of the mark that's refused, or is the remelt that thin wax needs.
 - You're found to be stuck only if no route wins. The point that you're sent back to is the latest
   one from which a route does.
 

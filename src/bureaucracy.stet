@@ -98,6 +98,8 @@ pub fn Bureaucracy.objections(self, wax: Wax, move: Move) -> List<Objection> {
     }
   }
 
+  claim if move is :visit(_) and wax.stamps_left == 0 { result.has(:too_thin) }
+
   match move {
     :visit(ministry) => {
       var found = @desk(ministry).clerk.objections(wax)

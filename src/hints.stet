@@ -95,6 +95,19 @@ spec fn explains(reason: Reason, offices: Bureaucracy, start: Wax, route: [Move]
   }
 }
 
+// A player who takes this route gets as far as the office, which really makes that objection.
+spec fn is_refused_for(reason: Reason, offices: Bureaucracy, start: Wax, route: [Move]) -> Bool {
+  match reason.office {
+    :ministry(ministry) => any at in 0..route.size {
+      route[at] == :visit(ministry)
+        and outcome(offices, start, route[..at]) is some(wax)
+        and offices.objections(wax, route[at]).has(reason.objection)
+    }
+    :permit_office => outcome(offices, start, route) is some(wax)
+      and is_unmet(reason.objection, offices.permit_office, wax)
+  }
+}
+
 // Walks a shortest route without one of its moves, as far as the first refusal. There has to be
 // one, or the route could have been shorter.
 pub fn reason_for(offices: Bureaucracy, start: Wax, route: [Move], skipped: Int) -> Reason {
@@ -102,6 +115,7 @@ pub fn reason_for(offices: Bureaucracy, start: Wax, route: [Move], skipped: Int)
   proved require is_shortest_win(offices, start, route)
   claim never panics
   claim explains(result, offices, start, route, skipped)
+  claim is_refused_for(result, offices, start, route[..skipped] + route[skipped + 1..])
 
   shorter = route[..skipped] + route[skipped + 1..]
   var wax = start
