@@ -37,11 +37,11 @@ the wax, but a refusal costs nothing. Type one command on each line.
 | `undo`, `restart` | take back one move, or all of them |
 | `look`, `help`, `quit` | see the directory, see the commands, or give up |
 
-| `--level` | Stamps before the wax is too thin | Fewest moves that win |
-|-|-|-|
-| `easy` | 7 | 5 or 6 |
-| `normal` (the default) | 6 | 8 to 10, with the remelt |
-| `hard` | 7 | 12 to 15, with the remelt |
+| `--level` | Stamps before the wax is too thin | Fewest moves that win | Marks that the permit demands |
+|-|-|-|-|
+| `easy` | 7 | 5 or 6 | 3 |
+| `normal` (the default) | 6 | 8 to 10, with the remelt | 3 |
+| `hard` | 7 | 12 to 15, with the remelt | 4 |
 
 ## What's proved
 
@@ -63,6 +63,7 @@ the wax, but a refusal costs nothing. Type one command on each line.
 - The petition that you play is the one that's dealt for your `--level` and `--seed`.
 - Every petition can be won, and not in fewer moves than its recorded best. It has the number of
   stamps and the fewest moves that the table above gives for its level.
+- The Permit Office lists as many demands as that table gives, and one refusal.
 - Each ministry can be reached by some order of visits. It lists one or two demands, one or two
   refusals, and two or three spaces.
 
@@ -104,7 +105,7 @@ Those two steps are only tested, and so is that nothing more is listed than shou
 - That each reply is printed, and the exit codes.
 - The words for an approval, a remelt, a hint, the help and the score, and how far back each hint
   reaches. The tests win games by following the printed hints.
-- That normal and hard petitions need the remelt, and that a ministry lists no mark or space twice.
+- That normal and hard petitions need the remelt, and that an office lists no mark or space twice.
 - That the generator finds a petition at all. It draws until it does, which took under half a second
   for each of 1,500 hard seeds.
 

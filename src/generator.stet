@@ -26,10 +26,12 @@ const permit_offices_per_draw = 30
 spec fn is_as_promised(puzzle: Puzzle, level: Level) -> Bool {
   stamps = puzzle.start.thickness
   moves = puzzle.solution.size
+  demands = puzzle.offices.permit_office.demands.size
+  refusals = puzzle.offices.permit_office.refuses.size
   puzzle.start.stamps_left == stamps and not puzzle.start.is_remelted and match level {
-    :easy => stamps == 7 and 5 <= moves <= 6
-    :normal => stamps == 6 and 8 <= moves <= 10
-    :hard => stamps == 7 and 12 <= moves <= 15
+    :easy => stamps == 7 and 5 <= moves <= 6 and demands == 3 and refusals == 1
+    :normal => stamps == 6 and 8 <= moves <= 10 and demands == 3 and refusals == 1
+    :hard => stamps == 7 and 12 <= moves <= 15 and demands == 4 and refusals == 1
   }
 }
 
@@ -146,6 +148,10 @@ fn draw_desks(edit rng: Rng) -> [Desk; ministry_count] {
 
 // Returns a clerk who approves of `goal`, or none if it shows too few ministries' marks.
 fn draw_permit_office(edit rng: Rng, goal: Wax, level: Level) -> Clerk? {
+  claim if result is some(clerk) {
+    clerk.demands.size == level.permit_demands and clerk.refuses.size == 1
+  }
+
   marks = Ministry.all.map(ministry => ministry.mark)
   visible = marks.filter(mark => goal.shows(mark))
   if visible.size < level.permit_demands { return none }

@@ -5,10 +5,14 @@ fn expect_good_puzzle(seed: Int, level: Level) {
   start = Model(puzzle.start)
   expect start.is_won_by(puzzle.offices, puzzle.solution)
   expect level.min_moves <= puzzle.solution.size <= level.max_moves
+  expect Set.of(puzzle.solution.filter(move => move is :visit(_))).size >= level.min_ministries
   if level is not :easy { expect puzzle.solution.has(:remelt) }
   if level is :easy {
     expect not start.can_win_within(puzzle.offices, puzzle.solution.size - 1)
   }
+
+  demands = puzzle.offices.permit_office.demands
+  expect Set.of(demands).size == demands.size
 
   for desk in puzzle.offices.desks {
     expect not desk.clerk.demands.is_empty() and not desk.clerk.refuses.is_empty()
