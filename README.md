@@ -62,7 +62,8 @@ the wax, but a refusal costs nothing. Type one command on each line.
 
 - The petition that you play is the one that's dealt for your `--level` and `--seed`.
 - Every petition can be won, and not in fewer moves than its recorded best. It has the number of
-  stamps and the fewest moves that the table above gives for its level.
+  stamps and the fewest moves that the table above gives for its level. A normal or hard one can't
+  be won without the remelt.
 - The Permit Office lists as many demands as that table gives, and one refusal.
 - Each ministry can be reached by some order of visits. It lists one or two demands, one or two
   refusals, and two or three spaces.
@@ -105,7 +106,7 @@ Those two steps are only tested, and so is that nothing more is listed than shou
 - That each reply is printed, and the exit codes.
 - The words for an approval, a remelt, a hint, the help and the score, and how far back each hint
   reaches. The tests win games by following the printed hints.
-- That normal and hard petitions need the remelt, and that an office lists no mark or space twice.
+- That an office lists no mark or space twice.
 - That the generator finds a petition at all. It draws until it does, which took under half a second
   for each of 1,500 hard seeds.
 

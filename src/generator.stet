@@ -54,6 +54,15 @@ pub fn generate(seed: Int, level: Level) -> Puzzle {
   claim every ministry: Ministry { can_be_reached(ministry, result.offices, result.start) }
   claim every desk in result.offices.desks { is_fair(desk) }
 
+  // Above the easy level, even the shortest route is too long for one melting of the wax.
+  claim every route: [Move] {
+    if level is not :easy and routes.wins(result.offices, result.start, route) {
+      route.has(:remelt)
+    }
+  } by {
+    routes.wax_runs_out(result.offices, result.start, route)
+  }
+
   var rng = random.new(seed)
   loop {
     if draw_puzzle(edit rng, level) is some(puzzle) { return puzzle }
