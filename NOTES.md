@@ -24,7 +24,8 @@
 ## Other rules
 - A visit or a remelt is one move. Refusals, moves that were undone and presenting the petition
   don't count toward the score.
-- Undoing a remelt makes it available again. Undo and restart don't reset the count of hints.
+- Undoing a remelt makes it available again. Undo and restart don't reset the count of hints,
+  or how far back they've reached.
 - A ministry may be visited any number of times. A stamp wears the wax even if it changes no space.
 - The thumbprint can't be pressed again once it's gone.
 - The permit has to be asked for, and the Permit Office accepts wax that's too thin for a stamp.

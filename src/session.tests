@@ -87,6 +87,12 @@ test "restart goes back to the fresh wax" {
   expect session == Session(small_puzzle())
 }
 
+test "the porter remembers what he told, after an undo or a restart" {
+  var session = Session(small_puzzle())
+  way_back = each("undo", "restart")
+  expect session.enter("hint hint a {way_back} hint").contains("leaves 2 earlier moves")
+}
+
 test "a player who reads only the hints wins, after any false start" (
   seed: Int,
   false_start: [Move; 12],
