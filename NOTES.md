@@ -39,4 +39,5 @@
   `p`, `r`, `u`, `l`, `q` and `?` stand for permit, remelt, undo, look, quit and help, and `melt`
   for remelt. `h` is Heraldry.
 - The program ends with 0 on a win, on `quit` or at the end of its input, with 1 if it can't read
-  its input, and with 2 for a wrong option. Nothing is saved.
+  its input, with 2 for a wrong option, with 101 if its output was lost, and with 141 if the pipe
+  that it prints to is closed. Nothing is saved.

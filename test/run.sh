@@ -37,4 +37,16 @@ code=0
 test $code -eq 1
 grep -q '^ministries: ' errors
 
+# Output that's lost to a full disk is reported.
+code=0
+"$PROGRAM" --seed 1 < /dev/null > /dev/full 2> errors || code=$?
+test $code -eq 101
+grep -q "couldn't write" errors
+
+# A closed pipe ends the game quietly.
+yes look | head -n 10000 > moves
+{ code=0; "$PROGRAM" --seed 1 < moves 2> errors || code=$?; echo $code > code; } | head -n 1 > out
+test "$(cat code)" -eq 141
+test ! -s errors
+
 "$PROGRAM" --help | grep -q usage
