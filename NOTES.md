@@ -8,6 +8,13 @@
   and refuses marks as they do, but presses none. A route needn't call at all nine.
 - **Does a mark have to be in a particular space?** Here it doesn't. A mark is visible as long as
   any one space shows it.
+- **May a remelt be undone?** The spec says "only once", and has no undo. Here undoing it brings
+  back the worn wax and the remelt together, so a player can try it at several points, but no route
+  has two. The alternative is that only `restart` gives it back.
+- **Should the game stop as soon as its output can't be written?** On a full disk it plays on until
+  the game or the input ends, and reports the loss only then.
+- **Is there a longest line?** Here there isn't. A line is held whole, so endless input with no line
+  break uses up memory.
 
 ## Rules that must always hold
 1. A stamp replaces exactly the spaces it covers, and leaves the others as they were.
@@ -24,8 +31,7 @@
 ## Other rules
 - A visit or a remelt is one move. Refusals, moves that were undone and presenting the petition
   don't count toward the score.
-- Undoing a remelt makes it available again. Undo and restart don't reset the count of hints,
-  or how far back they've reached.
+- Undo and restart don't reset the count of hints, or how far back they've reached.
 - A ministry may be visited any number of times. A stamp wears the wax even if it changes no space.
 - The thumbprint can't be pressed again once it's gone.
 - The permit has to be asked for, and the Permit Office accepts wax that's too thin for a stamp.

@@ -73,7 +73,8 @@ the wax, but a refusal costs nothing. Type one command on each line.
 - The route behind a hint wins from where you stand, and no shorter one does.
 - The reason found for each move is true. If you left that move out, you'd get as far as the office
   that it names, and be refused for that reason. And the move presses the mark that's demanded, or
-  covers or wipes at least one space of the mark that's refused, or is the remelt that thin wax needs.
+  covers or wipes at least one space of the mark that's refused, or is the remelt that thin wax
+  needs.
 - You're found to be stuck only if no route wins. The point that you're sent back to is the latest
   one from which a route does.
 
@@ -104,12 +105,14 @@ Those two steps are only tested, and so is that nothing more is listed than shou
 
 - Reading the options, and which command a typed line stands for. The proofs start from the result.
 - That each reply is printed, and the exit codes.
-- The words for an approval, a remelt, a hint, the help and the score, and how far back each hint
-  reaches. The tests win games by following the printed hints.
+- The words for an approval, a remelt, a hint and the score, and how far back each hint reaches. The
+  tests win games by following the printed hints.
+- That the help lists each command, and the spaces that a remelt spares. Nothing checks the rest of
+  its words.
 - That an office lists no mark or space twice.
 - That the generator finds a petition at all. It draws until it does, which took under half a second
-  for each of 1,500 hard seeds.
+  for each of 10,000 hard seeds.
 
 Random games are also compared, move by move, with a plain model of the rules in src/model.tests. In
-some of them, src/screen.tests reads the printed directory, seal and refusals back as a player
+some of them, src/screen.tests reads the printed directory, seal, refusals and hints back as a player
 would, and they have to agree with the model exactly.
