@@ -114,5 +114,5 @@ Those two steps are only tested, and so is that nothing more is listed than shou
   for each of 10,000 hard seeds.
 
 Random games are also compared, move by move, with a plain model of the rules in src/model.tests. In
-some of them, src/screen.tests reads the printed directory, seal, refusals and hints back as a player
-would, and they have to agree with the model exactly.
+some of them, src/screen.tests reads the printed directory, seal, refusals and hints back as a
+player would, and they have to agree with the model exactly.

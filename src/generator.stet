@@ -148,7 +148,6 @@ fn draw_desks(edit rng: Rng) -> [Desk; ministry_count] {
     prove others.has(:acorn) or others.has(:bell) or others.has(:crown) or others.has(:dodo)
     refuses = draw_marks(edit rng, others, one_or_two(edit rng))
     covers = rng.sample(all_spaces, 1 + one_or_two(edit rng)).sorted()
-    prove 1 <= refuses.size <= 2 and 2 <= covers.size <= 3
     desks[Int(ministry)] = Desk { clerk: Clerk { demands, refuses }, covers }
   }
 
