@@ -24,6 +24,13 @@ pub data Bureaucracy { desks: [Desk; ministry_count], permit_office: Clerk }
 pub type Move = visit(Ministry) | remelt
 pub type Objection = missing(Mark) | unwanted(Mark) | too_thin | already_remelted
 
+pub fn Move.title(self) -> Str {
+  match self {
+    :visit(ministry) => ministry.title
+    :remelt => "remelt"
+  }
+}
+
 spec fn is_visible(mark: Mark, wax: Wax) -> Bool {
   any space in 0..space_count { wax.spaces[space] == mark }
 }

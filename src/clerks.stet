@@ -69,6 +69,6 @@ pub fn remelting(before: Wax, after: Wax) -> Text {
 }
 
 fn losses(before: Wax, after: Wax) -> Text {
-  lost = Mark.all.filter(mark => before.shows(mark) and not after.shows(mark))
+  lost = before.marks_lost(after)
   if lost.is_empty() { "" } else { ", obliterating {prose.marks(lost)}" }
 }

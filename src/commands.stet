@@ -1,7 +1,7 @@
 // What the player can type.
 import ./bureaucracy { Ministry, Move }
 
-pub type Command = move(Move) | permit | hint | undo | restart | look | help | quit
+pub type Command = move(Move) | permit | hint | undo | restart | survey | look | help | quit
 
 pub const help = """
     a to i    visit the ministry with that initial (its name or mark works too)
@@ -10,6 +10,7 @@ pub const help = """
     hint      ask the porter, who works backward from the permit a move at a time
     undo      take back your last move
     restart   take back all of them
+    survey    see what each office would do now
     look      show the ministries and the wax again
     help      show this list
     quit      give up
@@ -23,6 +24,7 @@ pub fn parse(line: Str) -> Command? {
     ["hint"] => :hint
     ["undo"] | ["u"] => :undo
     ["restart"] => :restart
+    ["survey"] => :survey
     ["look"] | ["l"] => :look
     ["help"] | ["?"] => :help
     ["quit"] | ["q"] => :quit

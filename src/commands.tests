@@ -16,6 +16,7 @@ test "each command goes by its word, and by the short forms in NOTES.md" {
     ("hint", Command.hint),
     ("undo u", Command.undo),
     ("restart", Command.restart),
+    ("survey", Command.survey),
     ("look l", Command.look),
     ("help ?", Command.help),
     ("quit q", Command.quit),

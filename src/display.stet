@@ -57,7 +57,7 @@ fn row(ministry: Str, mark: Str, spaces: Str, demands: Str, refuses: Str) -> Tex
   "  {ministry.pad_end(13)}{mark.pad_end(8)}{spaces}   {demands.pad_end(15)}{refuses}".trim_end()
 }
 
-fn titles(marks: [Mark]) -> Text {
+pub fn titles(marks: [Mark]) -> Text {
   claim every mark in marks { result.contains(mark.title) }
 
   names = marks.map(mark => mark.title)
@@ -76,7 +76,7 @@ fn impression(mark: Mark, covers: [Space]) -> [Mark?; space_count] {
   spaces
 }
 
-fn initials(spaces: [Mark?; space_count]) -> Text {
+pub fn initials(spaces: [Mark?; space_count]) -> Text {
   claim result.size == 11
   claim every space in 0..space_count {
     result[2 * space] == if spaces[space] is some(mark) { mark.title[0] } else { '.' }

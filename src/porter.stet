@@ -78,11 +78,6 @@ fn explain_ending(game: Game, route: [Move], count: Int) -> Text {
 fn explain(move: Move, reason: Reason, after: Wax) -> Text {
   proved require reason.objection is not :already_remelted
 
-  action = match move {
-    :visit(ministry) => ministry.title
-    :remelt => "remelt"
-  }
-
   office = match reason.office {
     :ministry(ministry) => ministry.title
     :permit_office => "the Permit Office"
@@ -97,5 +92,5 @@ fn explain(move: Move, reason: Reason, after: Wax) -> Text {
     :already_remelted => panic("no office objects to a remelt")
   }
 
-  "{action}, {purpose}."
+  "{move.title()}, {purpose}."
 }

@@ -4,7 +4,7 @@ part search_proof
 import ./bureaucracy { Bureaucracy, Clerk, Ministry, Move }
 import ./wax { Mark, Wax }
 
-const all_moves: List<Move> = Ministry.all.map(ministry => Move.visit(ministry)) + [Move.remelt]
+pub const all_moves: List<Move> = Ministry.all.map(ministry => Move.visit(ministry)) + [Move.remelt]
 
 // The wax at the end of a route, or none if any of its moves is refused.
 pub spec fn outcome(offices: Bureaucracy, start: Wax, route: [Move]) -> Wax? {

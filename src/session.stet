@@ -7,6 +7,7 @@ import ./game { Game }
 import ./porter { Porter }
 import ./prose
 import ./puzzle { Puzzle }
+import ./rows
 
 pub type Status = playing | granted | abandoned
 
@@ -59,6 +60,7 @@ pub fn Session.respond(edit self, line: Str) -> Text {
     }
     some(:undo) => @game.moves == (old @game.moves)[..max(old @game.moves.size - 1, 0)]
     some(:restart) => @game.moves.is_empty()
+    some(:survey) => self == old self
     some(:hint | :look | :help | :quit) | none => @game == old @game
   }
 
@@ -74,6 +76,7 @@ pub fn Session.respond(edit self, line: Str) -> Text {
     :hint => @porter.hint(@game)
     :undo => @undo()
     :restart => @restart()
+    :survey => rows.survey(@game.puzzle.offices, "(your wax)", @game.wax)
     :look => @look()
     :help => "{rules}\n\n{commands.help}"
     :quit => {

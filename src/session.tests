@@ -64,7 +64,7 @@ test "the permit ends the game, with a score" {
 test "the opening and the help list each command, and name the spaces that a remelt spares" {
   session = Session(small_puzzle())
   printed = each(session.opening(), session.reply_to("help"))
-  for word in "permit remelt hint undo restart look help quit".words() {
+  for word in "permit remelt hint undo restart survey look help quit".words() {
     expect printed.contains("\n  {word} ")
   }
 
@@ -124,7 +124,7 @@ test "whatever is typed, the reply fits an 80-column terminal" (
   picks: [u8; 60],
   junk: Text,
 ) {
-  words = "a b c d e f g h i remelt permit hint hint undo restart look help".words().list()
+  words = "a b c d e f g h i remelt permit hint hint undo restart survey look help".words().list()
   var session = Session(generator.generate(seed, :normal))
   var printed = session.opening() + "\n" + session.respond(junk)
   for pick in picks {

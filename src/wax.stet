@@ -14,6 +14,9 @@ pub table Mark | title: Str {
   thumb        | "Thumb"
 }
 
+// Whatever is filtered from `Mark.all` is printed as it comes, and has to be alphabetical.
+expect Mark.all.map(mark => mark.title).is_sorted()
+
 pub const space_count = 6
 
 // The player sees these numbered from 1.
@@ -48,6 +51,11 @@ pub fn Wax.shows(self, mark: Mark) -> Bool {
   claim result == any space in 0..space_count { @spaces[space] == mark }
 
   @spaces.has(mark)
+}
+
+// Returns the marks that this wax shows and `after` doesn't, in alphabetical order.
+pub fn Wax.marks_lost(self, after: Wax) -> List<Mark> {
+  Mark.all.filter(mark => @shows(mark) and not after.shows(mark))
 }
 
 pub fn Wax.stamped(self, mark: Mark, covers: [Space]) -> Wax {

@@ -1,0 +1,43 @@
+// Draws what moves would do to the wax, with one row for each. Nothing here makes a move.
+import ./bureaucracy { Bureaucracy, Move, Objection }
+import ./display
+import ./routes
+import ./wax { Mark, Wax }
+
+// Tries each move, and the permit, on the same wax.
+pub fn survey(offices: Bureaucracy, wax_name: Str, wax: Wax) -> Text {
+  var lines: List<Text> = ["You peer in at every window:", row(wax_name, sketch(wax))]
+  lines.append(routes.all_moves.map(move => move_row(offices, wax, move)))
+  lines.push(permit_row(offices, wax))
+  lines.join("\n")
+}
+
+fn move_row(offices: Bureaucracy, wax: Wax, move: Move) -> Text {
+  if offices.after(wax, move) is some(after) { return row(move.title(), approval(wax, after)) }
+  row(move.title(), refusal(offices.objections(wax, move)))
+}
+
+fn permit_row(offices: Bureaucracy, wax: Wax) -> Text {
+  objections = offices.permit_office.objections(wax)
+  row("permit", if objections.is_empty() { "would be granted" } else { refusal(objections) })
+}
+
+fn row(name: Str, entry: Str) -> Text { "  {name.pad_end(13)}{entry}" }
+
+fn sketch(wax: Wax) -> Text { "{display.initials(wax.spaces)}   {wax.stamps_left} left" }
+
+fn approval(before: Wax, after: Wax) -> Text {
+  lost = before.marks_lost(after)
+  sketch(after) + if lost.is_empty() { "" } else { ", obliterates {display.titles(lost)}" }
+}
+
+fn refusal(objections: [Objection]) -> Text {
+  missing = Mark.all.filter(mark => objections.has(:missing(mark)))
+  unwanted = Mark.all.filter(mark => objections.has(:unwanted(mark)))
+  var parts = List<Text>()
+  if not missing.is_empty() { parts.push("needs {display.titles(missing)}") }
+  if not unwanted.is_empty() { parts.push("has {display.titles(unwanted)}") }
+  if objections.has(:too_thin) { parts.push("too thin") }
+  if objections.has(:already_remelted) { parts.push("already used") }
+  "refused: {parts.join("; ")}"
+}
