@@ -1,7 +1,7 @@
 // What the player can type.
 import ./bureaucracy { Ministry, Move }
 
-pub type Command = move(Move) | permit | hint | undo | restart | survey | look | help | quit
+pub type Command = move(Move) | permit | hint | undo | restart | survey | route | look | help | quit
 
 pub const help = """
     a to i    visit the ministry with that initial (its name or mark works too)
@@ -11,6 +11,7 @@ pub const help = """
     undo      take back your last move
     restart   take back all of them
     survey    see what each office would do now
+    route     show the moves that you've made
     look      show the ministries and the wax again
     help      show this list
     quit      give up
@@ -25,6 +26,7 @@ pub fn parse(line: Str) -> Command? {
     ["undo"] | ["u"] => :undo
     ["restart"] => :restart
     ["survey"] => :survey
+    ["route"] => :route
     ["look"] | ["l"] => :look
     ["help"] | ["?"] => :help
     ["quit"] | ["q"] => :quit

@@ -17,6 +17,7 @@ test "each command goes by its word, and by the short forms in NOTES.md" {
     ("undo u", Command.undo),
     ("restart", Command.restart),
     ("survey", Command.survey),
+    ("route", Command.route),
     ("look l", Command.look),
     ("help ?", Command.help),
     ("quit q", Command.quit),

@@ -23,6 +23,17 @@ pub spec fn is_shortest_win(offices: Bureaucracy, start: Wax, route: [Move]) -> 
   }
 }
 
+// Returns `start`, and then the wax after each move, up to the first that's refused.
+pub fn trail(offices: Bureaucracy, start: Wax, route: [Move]) -> List<Wax> {
+  var reached: List<Wax> = [start]
+  for at, move in route {
+    next = offices.after(reached[at], move) else break
+    reached.push(next)
+  }
+
+  reached
+}
+
 // No route remelts twice, or gets more stamps out of the wax than two meltings' worth.
 pub proof fn wax_runs_out(offices: Bureaucracy, start: Wax, route: [Move]) {
   require not start.is_remelted

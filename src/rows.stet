@@ -12,6 +12,18 @@ pub fn survey(offices: Bureaucracy, wax_name: Str, wax: Wax) -> Text {
   lines.join("\n")
 }
 
+pub fn route(offices: Bureaucracy, fresh: Wax, moves: [Move]) -> Text {
+  var lines: List<Text> = ["Your route so far:", row("(fresh wax)", sketch(fresh))]
+  lines.append(in_turn(offices, fresh, moves))
+  lines.join("\n")
+}
+
+// Tries each move on the wax that the one before it leaves.
+fn in_turn(offices: Bureaucracy, start: Wax, moves: [Move]) -> List<Text> {
+  trail = routes.trail(offices, start, moves)
+  List.filled_by(moves.size, at => move_row(offices, trail[at], moves[at]))
+}
+
 fn move_row(offices: Bureaucracy, wax: Wax, move: Move) -> Text {
   if offices.after(wax, move) is some(after) { return row(move.title(), approval(wax, after)) }
   row(move.title(), refusal(offices.objections(wax, move)))

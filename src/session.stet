@@ -60,7 +60,7 @@ pub fn Session.respond(edit self, line: Str) -> Text {
     }
     some(:undo) => @game.moves == (old @game.moves)[..max(old @game.moves.size - 1, 0)]
     some(:restart) => @game.moves.is_empty()
-    some(:survey) => self == old self
+    some(:survey | :route) => self == old self
     some(:hint | :look | :help | :quit) | none => @game == old @game
   }
 
@@ -77,6 +77,7 @@ pub fn Session.respond(edit self, line: Str) -> Text {
     :undo => @undo()
     :restart => @restart()
     :survey => rows.survey(@game.puzzle.offices, "(your wax)", @game.wax)
+    :route => rows.route(@game.puzzle.offices, @game.puzzle.start, @game.moves)
     :look => @look()
     :help => "{rules}\n\n{commands.help}"
     :quit => {

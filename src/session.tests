@@ -64,7 +64,7 @@ test "the permit ends the game, with a score" {
 test "the opening and the help list each command, and name the spaces that a remelt spares" {
   session = Session(small_puzzle())
   printed = each(session.opening(), session.reply_to("help"))
-  for word in "permit remelt hint undo restart survey look help quit".words() {
+  for word in "permit remelt hint undo restart survey route look help quit".words() {
     expect printed.contains("\n  {word} ")
   }
 
@@ -85,6 +85,18 @@ test "restart goes back to the fresh wax" {
   var session = Session(small_puzzle())
   _ = session.enter("a b remelt restart")
   expect session == Session(small_puzzle())
+}
+
+test "the route has the moves that were accepted and not undone" {
+  var session = Session(small_puzzle())
+  expect session.enter("b restart a d b remelt undo c remelt route") == """
+    Your route so far:
+      (fresh wax)  T T . . . .   3 left
+      Agriculture  T T A . . A   2 left
+      Bridges      B B A . . A   1 left, obliterates Thumb
+      Customs      B B A C C A   0 left
+      remelt       . . A C . .   3 left, obliterates Bell
+    """
 }
 
 test "the porter remembers what he told, after an undo or a restart" {
@@ -124,7 +136,8 @@ test "whatever is typed, the reply fits an 80-column terminal" (
   picks: [u8; 60],
   junk: Text,
 ) {
-  words = "a b c d e f g h i remelt permit hint hint undo restart survey look help".words().list()
+  words =
+    "a b c d e f g h i remelt permit hint hint undo restart survey route look help".words().list()
   var session = Session(generator.generate(seed, :normal))
   var printed = session.opening() + "\n" + session.respond(junk)
   for pick in picks {
