@@ -12,6 +12,13 @@ pub fn survey(offices: Bureaucracy, wax_name: Str, wax: Wax) -> Text {
   lines.join("\n")
 }
 
+pub fn plan(offices: Bureaucracy, wax: Wax, moves: [Move]) -> Text {
+  var lines: List<Text> = ["Your plan, in pencil:", row("(your wax)", sketch(wax))]
+  lines.append(in_turn(offices, wax, moves))
+  lines.push(permit_row(offices, routes.trail(offices, wax, moves).get(moves.size)))
+  lines.join("\n")
+}
+
 pub fn route(offices: Bureaucracy, fresh: Wax, moves: [Move]) -> Text {
   var lines: List<Text> = ["Your route so far:", row("(fresh wax)", sketch(fresh))]
   lines.append(in_turn(offices, fresh, moves))
@@ -21,15 +28,18 @@ pub fn route(offices: Bureaucracy, fresh: Wax, moves: [Move]) -> Text {
 // Tries each move on the wax that the one before it leaves.
 fn in_turn(offices: Bureaucracy, start: Wax, moves: [Move]) -> List<Text> {
   trail = routes.trail(offices, start, moves)
-  List.filled_by(moves.size, at => move_row(offices, trail[at], moves[at]))
+  List.filled_by(moves.size, at => move_row(offices, trail.get(at), moves[at]))
 }
 
-fn move_row(offices: Bureaucracy, wax: Wax, move: Move) -> Text {
+// `reached` is the wax that gets this far, or none if an earlier move is refused.
+fn move_row(offices: Bureaucracy, reached: Wax?, move: Move) -> Text {
+  wax = reached else return row(move.title(), "not reached")
   if offices.after(wax, move) is some(after) { return row(move.title(), approval(wax, after)) }
   row(move.title(), refusal(offices.objections(wax, move)))
 }
 
-fn permit_row(offices: Bureaucracy, wax: Wax) -> Text {
+fn permit_row(offices: Bureaucracy, reached: Wax?) -> Text {
+  wax = reached else return row("permit", "not reached")
   objections = offices.permit_office.objections(wax)
   row("permit", if objections.is_empty() { "would be granted" } else { refusal(objections) })
 }

@@ -4,20 +4,22 @@ import ./clerks
 import ./commands
 import ./display
 import ./game { Game }
+import ./plan { Plan }
 import ./porter { Porter }
 import ./prose
 import ./puzzle { Puzzle }
+import ./routes
 import ./rows
 
 pub type Status = playing | granted | abandoned
 
-pub type Session { game: Game, porter: Porter, pub readonly status: Status = :playing }
+pub type Session { game: Game, plan: Plan, porter: Porter, pub readonly status: Status = :playing }
   claim if @status is :granted { @game.puzzle.offices.permit_office.approves(@game.wax) }
 
 pub fn Session.new(puzzle: Puzzle) -> Session {
   claim result.game.puzzle == puzzle and result.game.moves.is_empty() and result.status is :playing
 
-  Session { game: Game(puzzle), porter: Porter() }
+  Session { game: Game(puzzle), plan: Plan([]), porter: Porter() }
 }
 
 const rules = """
@@ -26,6 +28,8 @@ const rules = """
   over its own spaces, and whatever was there is gone. A mark counts as long as
   any space shows it. Each stamp wears the wax, but a refusal costs nothing.
   """
+
+const no_plan = "There's no plan."
 
 pub fn Session.opening(self) -> Text {
   claim never panics
@@ -60,7 +64,8 @@ pub fn Session.respond(edit self, line: Str) -> Text {
     }
     some(:undo) => @game.moves == (old @game.moves)[..max(old @game.moves.size - 1, 0)]
     some(:restart) => @game.moves.is_empty()
-    some(:survey | :route) => self == old self
+    some(:survey | :survey_plan | :show_plan | :unknown_move(_) | :route) => self == old self
+    some(:replace_plan(_) | :extend_plan(_) | :erase) => @game == old @game
     some(:hint | :look | :help | :quit) | none => @game == old @game
   }
 
@@ -77,6 +82,21 @@ pub fn Session.respond(edit self, line: Str) -> Text {
     :undo => @undo()
     :restart => @restart()
     :survey => rows.survey(@game.puzzle.offices, "(your wax)", @game.wax)
+    :survey_plan => @survey_plan()
+    :show_plan => @show_plan()
+    :replace_plan(moves) => {
+      @plan = Plan(moves)
+      @show_plan()
+    }
+    :extend_plan(moves) => {
+      @plan.extend(moves)
+      @show_plan()
+    }
+    :unknown_move(place) => "Move {place} isn't a ministry or the remelt. The plan is unchanged."
+    :erase => {
+      @plan.erase()
+      @show_plan()
+    }
     :route => rows.route(@game.puzzle.offices, @game.puzzle.start, @game.moves)
     :look => @look()
     :help => "{rules}\n\n{commands.help}"
@@ -92,6 +112,17 @@ fn Session.look(self) -> Text {
   claim result.ends_with(display.seal(@game.wax))
 
   "{display.directory(@game.puzzle.offices, @game.wax)}\n\n{display.seal(@game.wax)}"
+}
+
+fn Session.show_plan(self) -> Text {
+  if @plan.moves.is_empty() { return no_plan }
+  rows.plan(@game.puzzle.offices, @game.wax, @plan.moves)
+}
+
+fn Session.survey_plan(self) -> Text {
+  if @plan.moves.is_empty() { return no_plan }
+  trail = routes.trail(@game.puzzle.offices, @game.wax, @plan.moves)
+  rows.survey(@game.puzzle.offices, "(planned)", trail[trail.size - 1])
 }
 
 fn Session.play(edit self, move: Move) -> Text {

@@ -64,7 +64,7 @@ test "the permit ends the game, with a score" {
 test "the opening and the help list each command, and name the spaces that a remelt spares" {
   session = Session(small_puzzle())
   printed = each(session.opening(), session.reply_to("help"))
-  for word in "permit remelt hint undo restart survey route look help quit".words() {
+  for word in "permit remelt hint undo restart survey plan then erase route look help quit".words() {
     expect printed.contains("\n  {word} ")
   }
 
@@ -97,6 +97,37 @@ test "the route has the moves that were accepted and not undone" {
       Customs      B B A C C A   0 left
       remelt       . . A C . .   3 left, obliterates Bell
     """
+}
+
+test "a plan keeps the moves after its first refusal, and is surveyed just before it" {
+  var session = Session(small_puzzle())
+  expect session.respond("plan a d b") == """
+    Your plan, in pencil:
+      (your wax)   T T . . . .   3 left
+      Agriculture  T T A . . A   2 left
+      Delays       refused: has Thumb
+      Bridges      not reached
+      permit       not reached
+    """
+  expect session.respond("survey plan").lines()[1] == "  (planned)    T T A . . A   2 left"
+}
+
+test "a plan is built up by then and erase, and costs nothing" {
+  var session = Session(small_puzzle())
+  for line in ["then e", "plan a b", "then c d", "then r x", "erase", "plan x"] {
+    _ = session.respond(line)
+  }
+
+  expect session.respond("then r d").ends_with("\n  permit       would be granted")
+  expect session.respond("survey plan").lines()[1] == "  (planned)    . . A C D D   2 left"
+  expect session == Session { ..Session(small_puzzle()), plan: Plan(samples.small_route) }
+}
+
+test "an empty plan isn't shown or surveyed" {
+  var session = Session(small_puzzle())
+  expect session.respond(each("plan", "then", "erase", "survey plan")) == "There's no plan."
+  _ = session.respond("then a")
+  expect session.respond("erase") == "There's no plan."
 }
 
 test "the porter remembers what he told, after an undo or a restart" {
