@@ -133,6 +133,7 @@ fn Session.play(edit self, move: Move) -> Text {
   greeting = if move is :visit(ministry) { clerks.greeting(ministry) + "\n" } else { "" }
   if not objections.is_empty() { return greeting + clerks.refusal(objections, before) }
 
+  @plan.follow(move)
   action = match move {
     :visit(ministry) =>
       clerks.stamping(ministry.mark, @game.puzzle.offices.desk(ministry).covers, before, @game.wax)
@@ -146,6 +147,7 @@ fn Session.undo(edit self) -> Text {
   proved require @status is :playing
 
   move = @game.undo() else return "There's nothing to take back."
+  @plan.undo()
   undone = match move {
     :visit(ministry) => "your visit to {ministry.title}"
     :remelt => "the remelt"
@@ -158,6 +160,7 @@ fn Session.restart(edit self) -> Text {
   proved require @status is :playing
 
   @game = Game(@game.puzzle)
+  @plan.restart()
   "You queue for a fresh copy of the petition.\n\n{@look()}"
 }
 

@@ -130,6 +130,38 @@ test "an empty plan isn't shown or surveyed" {
   expect session.respond("erase") == "There's no plan."
 }
 
+// Types the lines, which have commas between them, and returns the initials of the plan's moves.
+fn plan_after(lines: Str) -> Text {
+  var session = Session(small_puzzle())
+  for line in lines.split(',') { _ = session.respond(line) }
+  session.plan.moves.map(move => move.title()[..1].lower_ascii()).join(" ")
+}
+
+test "only an accepted move that's the plan's first is struck off" {
+  expect plan_after("plan a a b, a") == "a b"
+  expect plan_after("plan r a, melt") == "a"
+  expect plan_after("plan b a, a") == "b a"
+  expect plan_after("plan c a, c, permit") == "c a"
+}
+
+test "undo puts back a move that was struck off, and no other" {
+  expect plan_after("plan a b, a, c, undo") == "a b"
+  expect plan_after("plan a b, a, a, undo") == "b"
+  expect plan_after("plan a b, a, a, undo, undo, undo") == "a b"
+  expect plan_after("a, then a b, undo") == "a b"
+  expect plan_after("plan a b c, a, a, b, remelt, restart") == "a b c"
+  expect plan_after("plan a b, a, restart, restart, undo") == "a b"
+}
+
+test "only a new plan stops a struck move from coming back" {
+  back = each("undo", "restart")
+  expect plan_after("plan a b, a, plan b, {back}") == "b"
+  expect plan_after("plan a b, a, plan, plan x, {back}") == "a b"
+  expect plan_after("plan a b, a, erase, erase, {back}") == "a"
+  expect plan_after("plan a, a, then d, {back}") == "a d"
+  expect plan_after("plan a, a, plan b c, b, undo, {back}") == "b c"
+}
+
 test "the porter remembers what he told, after an undo or a restart" {
   var session = Session(small_puzzle())
   way_back = each("undo", "restart")
