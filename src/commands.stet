@@ -14,6 +14,7 @@ pub type Command =
   | extend_plan(List<Move>)
   | unknown_move(place: Int)  // in a plan, counting from 1
   | erase
+  | go
   | route
   | look
   | help
@@ -30,6 +31,7 @@ pub const help = """
     plan      show your plan, or pencil in a new one: plan g c remelt b
     then      add moves to the end of the plan: then a e
     erase     rub out the plan's last move
+    go        make all of the plan's moves, if none would be refused
     route     show the moves that you've made
     look      show the ministries and the wax again
     help      show this list
@@ -51,6 +53,7 @@ pub fn parse(line: Str) -> Command? {
     ["plan", ..] => with_moves(words[1..], moves => :replace_plan(moves))
     ["then", ..] => with_moves(words[1..], moves => :extend_plan(moves))
     ["erase"] => :erase
+    ["go"] => :go
     ["route"] => :route
     ["look"] | ["l"] => :look
     ["help"] | ["?"] => :help

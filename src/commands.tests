@@ -21,6 +21,7 @@ test "each command goes by its word, and by the short forms in NOTES.md" {
     ("survey", Command.survey),
     ("plan then", Command.show_plan),
     ("erase", Command.erase),
+    ("go", Command.go),
     ("route", Command.route),
     ("look l", Command.look),
     ("help ?", Command.help),
@@ -49,5 +50,6 @@ test "anything else isn't a command" {
 }
 
 test "only plan and then take moves" {
-  expect parse(each("survey g", "survey plan g", "erase g", "route g", "visit plan")) is none
+  expect parse(each("survey g", "survey plan g", "erase g", "go g", "route g", "visit plan"))
+    is none
 }

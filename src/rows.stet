@@ -19,6 +19,10 @@ pub fn plan(offices: Bureaucracy, wax: Wax, moves: [Move]) -> Text {
   lines.join("\n")
 }
 
+pub fn rounds(offices: Bureaucracy, start: Wax, moves: [Move]) -> Text {
+  "You make the rounds:\n{in_turn(offices, start, moves).join("\n")}"
+}
+
 pub fn route(offices: Bureaucracy, fresh: Wax, moves: [Move]) -> Text {
   var lines: List<Text> = ["Your route so far:", row("(fresh wax)", sketch(fresh))]
   lines.append(in_turn(offices, fresh, moves))

@@ -1,5 +1,5 @@
 // The conversation with the player: a line comes in, and some lines go out. It uses no ports.
-import ./bureaucracy { Move }
+import ./bureaucracy { Move, Objection }
 import ./clerks
 import ./commands
 import ./display
@@ -66,6 +66,7 @@ pub fn Session.respond(edit self, line: Str) -> Text {
     some(:restart) => @game.moves.is_empty()
     some(:survey | :survey_plan | :show_plan | :unknown_move(_) | :route) => self == old self
     some(:replace_plan(_) | :extend_plan(_) | :erase) => @game == old @game
+    some(:go) => self == old self or @game.moves == old @game.moves + old @plan.moves
     some(:hint | :look | :help | :quit) | none => @game == old @game
   }
 
@@ -97,6 +98,7 @@ pub fn Session.respond(edit self, line: Str) -> Text {
       @plan.erase()
       @show_plan()
     }
+    :go => @go()
     :route => rows.route(@game.puzzle.offices, @game.puzzle.start, @game.moves)
     :look => @look()
     :help => "{rules}\n\n{commands.help}"
@@ -125,15 +127,23 @@ fn Session.survey_plan(self) -> Text {
   rows.survey(@game.puzzle.offices, "(planned)", trail[trail.size - 1])
 }
 
+// Makes the move, or else returns the reasons why it's refused. Typing it and `go` both come here.
+fn Session.make_move(edit self, move: Move) -> List<Objection> {
+  proved require @status is :playing
+
+  objections = @game.play(move)
+  if objections.is_empty() { @plan.follow(move) }
+  objections
+}
+
 fn Session.play(edit self, move: Move) -> Text {
   proved require @status is :playing
 
   before = @game.wax
-  objections = @game.play(move)
+  objections = @make_move(move)
   greeting = if move is :visit(ministry) { clerks.greeting(ministry) + "\n" } else { "" }
   if not objections.is_empty() { return greeting + clerks.refusal(objections, before) }
 
-  @plan.follow(move)
   action = match move {
     :visit(ministry) =>
       clerks.stamping(ministry.mark, @game.puzzle.offices.desk(ministry).covers, before, @game.wax)
@@ -141,6 +151,18 @@ fn Session.play(edit self, move: Move) -> Text {
   }
 
   "{greeting}{action}\n\n{display.seal(@game.wax)}"
+}
+
+fn Session.go(edit self) -> Text {
+  proved require @status is :playing
+
+  if @plan.moves.is_empty() { return no_plan }
+  accepted = routes.trail(@game.puzzle.offices, @game.wax, @plan.moves).size - 1
+  if accepted < @plan.moves.size { return "You stay where you are.\n{@show_plan()}" }
+
+  rounds = rows.rounds(@game.puzzle.offices, @game.wax, @plan.moves)
+  for move in copy @plan.moves { _ = @make_move(move) }
+  "{rounds}\n\n{display.seal(@game.wax)}"
 }
 
 fn Session.undo(edit self) -> Text {

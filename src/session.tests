@@ -64,7 +64,7 @@ test "the permit ends the game, with a score" {
 test "the opening and the help list each command, and name the spaces that a remelt spares" {
   session = Session(small_puzzle())
   printed = each(session.opening(), session.reply_to("help"))
-  for word in "permit remelt hint undo restart survey plan then erase route look help quit".words() {
+  for word in "permit remelt hint undo restart survey plan then erase go route look help quit".words() {
     expect printed.contains("\n  {word} ")
   }
 
@@ -160,6 +160,40 @@ test "only a new plan stops a struck move from coming back" {
   expect plan_after("plan a b, a, erase, erase, {back}") == "a"
   expect plan_after("plan a, a, then d, {back}") == "a d"
   expect plan_after("plan a, a, plan b c, b, undo, {back}") == "b c"
+}
+
+test "go does just what typing the moves does, and doesn't present the petition" {
+  var sent = Session(small_puzzle())
+  _ = sent.respond("plan a b c r d")
+  var typed = copy sent
+  _ = typed.enter("a b c r d")
+  expect sent.respond("go") == """
+    You make the rounds:
+      Agriculture  T T A . . A   2 left
+      Bridges      B B A . . A   1 left, obliterates Thumb
+      Customs      B B A C C A   0 left
+      remelt       . . A C . .   3 left, obliterates Bell
+      Delays       . . A C D D   2 left
+
+       .---1-------2-------3-------4-------5-------6---.
+      (        |       | Acorn | Crown | Dodo  | Dodo   )   2 of 3 stamps left
+       '----------------=== ribbon ====----------------'    remelt used
+    """
+  expect sent == typed and sent.status == :playing
+  expect sent.respond("go") == "There's no plan."
+  expect sent.respond("permit").contains("You took 5 moves and 0 hints.")
+}
+
+test "go makes no move if any would be refused" {
+  var session = Session(small_puzzle())
+  shown = session.respond(each("plan c a", "plan a d b", "plan a b c d", "plan r r"))
+  before = session
+  expect session.respond("go") == "You stay where you are.\n{shown}"
+  expect session == before
+}
+
+test "the moves of a go are undone one at a time" {
+  expect plan_after("plan a b c, go, undo, undo") == "b c"
 }
 
 test "the porter remembers what he told, after an undo or a restart" {
