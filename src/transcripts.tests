@@ -79,3 +79,300 @@ test "survey and route keep up with moves, refusals and undo" {
     """
   expect session.respond("quit") == "You go home without a permit."
 }
+
+test "a refused plan is mended, and then wins" {
+  var session = Session(generator.generate(1, :normal))
+  expect session.respond("plan g c b a e") == """
+    Your plan, in pencil:
+      (your wax)   . . . T T .   6 left
+      Grievances   . . . G G .   5 left, obliterates Thumb
+      Customs      . C C G G .   4 left
+      Bridges      B C B G G .   3 left
+      Agriculture  refused: has Goose
+      Etiquette    not reached
+      permit       not reached
+    """
+  expect session.respond("go") == """
+    You stay where you are.
+    Your plan, in pencil:
+      (your wax)   . . . T T .   6 left
+      Grievances   . . . G G .   5 left, obliterates Thumb
+      Customs      . C C G G .   4 left
+      Bridges      B C B G G .   3 left
+      Agriculture  refused: has Goose
+      Etiquette    not reached
+      permit       not reached
+    """
+  expect session.respond("survey plan") == """
+    You peer in at every window:
+      (planned)    B C B G G .   3 left
+      Agriculture  refused: has Goose
+      Bridges      B C B G G .   2 left
+      Customs      B C C G G .   2 left
+      Delays       refused: needs Ibis
+      Etiquette    refused: needs Acorn
+      Ferries      refused: needs Eel
+      Grievances   refused: needs Thumb
+      Heraldry     refused: needs Thumb
+      Ink          I I B G G .   2 left, obliterates Crown
+      remelt       . . B G . .   6 left, obliterates Crown
+      permit       refused: needs Acorn, Eel, Ibis; has Goose
+    """
+  expect session.respond("erase") == """
+    Your plan, in pencil:
+      (your wax)   . . . T T .   6 left
+      Grievances   . . . G G .   5 left, obliterates Thumb
+      Customs      . C C G G .   4 left
+      Bridges      B C B G G .   3 left
+      Agriculture  refused: has Goose
+      permit       not reached
+    """
+  expect session.respond("erase") == """
+    Your plan, in pencil:
+      (your wax)   . . . T T .   6 left
+      Grievances   . . . G G .   5 left, obliterates Thumb
+      Customs      . C C G G .   4 left
+      Bridges      B C B G G .   3 left
+      permit       refused: needs Acorn, Eel, Ibis; has Goose
+    """
+  expect session.respond("then remelt Ink dodo agri e") == """
+    Your plan, in pencil:
+      (your wax)   . . . T T .   6 left
+      Grievances   . . . G G .   5 left, obliterates Thumb
+      Customs      . C C G G .   4 left
+      Bridges      B C B G G .   3 left
+      remelt       . . B G . .   6 left, obliterates Crown
+      Ink          I I B G . .   5 left
+      Delays       I I B D . D   4 left, obliterates Goose
+      Agriculture  I I B A . A   3 left, obliterates Dodo
+      Etiquette    E I E A E A   2 left, obliterates Bell
+      permit       would be granted
+    """
+  expect session.respond("route") == """
+    Your route so far:
+      (fresh wax)  . . . T T .   6 left
+    """
+  expect session.respond("go") == """
+    You make the rounds:
+      Grievances   . . . G G .   5 left, obliterates Thumb
+      Customs      . C C G G .   4 left
+      Bridges      B C B G G .   3 left
+      remelt       . . B G . .   6 left, obliterates Crown
+      Ink          I I B G . .   5 left
+      Delays       I I B D . D   4 left, obliterates Goose
+      Agriculture  I I B A . A   3 left, obliterates Dodo
+      Etiquette    E I E A E A   2 left, obliterates Bell
+
+       .---1-------2-------3-------4-------5-------6---.
+      (  Eel   | Ibis  | Eel   | Acorn | Eel   | Acorn  )   2 of 6 stamps left
+       '----------------=== ribbon ====----------------'    remelt used
+    """
+  expect session.respond("plan") == "There's no plan."
+  expect session.respond("permit") == """
+    The Registrar of Permits holds your seal up to the window.
+      "I can find nothing wrong with it. How irregular."
+
+      +===============================================+
+      |          P E R M I T   G R A N T E D          |
+      |   The bearer may now apply for a petition.    |
+      +===============================================+
+
+    You took 8 moves and 0 hints. It can't be done in fewer.
+    """
+}
+
+test "empty plans, wrong words and the help" {
+  var session = Session(generator.generate(1, :normal))
+  expect session.respond("plan") == "There's no plan."
+  expect session.respond("erase") == "There's no plan."
+  expect session.respond("go") == "There's no plan."
+  expect session.respond("survey plan") == "There's no plan."
+  expect session.respond("then") == "There's no plan."
+  expect session.respond("then g") == """
+    Your plan, in pencil:
+      (your wax)   . . . T T .   6 left
+      Grievances   . . . G G .   5 left, obliterates Thumb
+      permit       refused: needs Acorn, Eel, Ibis; has Goose
+    """
+  expect session.respond("plan c permit x")
+    == "Move 2 isn't a ministry or the remelt. The plan is unchanged."
+  expect session.respond("then c b visit a")
+    == "Move 3 isn't a ministry or the remelt. The plan is unchanged."
+  expect session.respond("Then") == """
+    Your plan, in pencil:
+      (your wax)   . . . T T .   6 left
+      Grievances   . . . G G .   5 left, obliterates Thumb
+      permit       refused: needs Acorn, Eel, Ibis; has Goose
+    """
+  expect session.respond("erase") == "There's no plan."
+  expect session.respond("go now") == "No office answers to that. Type help for the commands."
+  expect session.respond("survey g") == "No office answers to that. Type help for the commands."
+  expect session.respond("help") == """
+    Your petition has one blob of wax, with six spaces. A clerk who sees every
+    mark that the ministry demands, and none that it refuses, presses its mark
+    over its own spaces, and whatever was there is gone. A mark counts as long as
+    any space shows it. Each stamp wears the wax, but a refusal costs nothing.
+
+      a to i    visit the ministry with that initial (its name or mark works too)
+      permit    present the petition at the Permit Office
+      remelt    once only: restore the wax, and wipe all spaces but 3 and 4
+      hint      ask the porter, who works backward from the permit a move at a time
+      undo      take back your last move
+      restart   take back all of them
+      survey    see what each office would do now (or after the plan: survey plan)
+      plan      show your plan, or pencil in a new one: plan g c remelt b
+      then      add moves to the end of the plan: then a e
+      erase     rub out the plan's last move
+      go        make all of the plan's moves, if none would be refused
+      route     show the moves that you've made
+      look      show the ministries and the wax again
+      help      show this list
+      quit      give up
+    """
+}
+
+test "a plan that wears out the wax, or remelts it twice" {
+  var session = Session(generator.generate(1, :normal))
+  expect session.respond("plan g c c c c c e r") == """
+    Your plan, in pencil:
+      (your wax)   . . . T T .   6 left
+      Grievances   . . . G G .   5 left, obliterates Thumb
+      Customs      . C C G G .   4 left
+      Customs      . C C G G .   3 left
+      Customs      . C C G G .   2 left
+      Customs      . C C G G .   1 left
+      Customs      . C C G G .   0 left
+      Etiquette    refused: needs Acorn, Bell; too thin
+      remelt       not reached
+      permit       not reached
+    """
+  expect session.respond("survey plan") == """
+    You peer in at every window:
+      (planned)    . C C G G .   0 left
+      Agriculture  refused: needs Bell; has Goose; too thin
+      Bridges      refused: too thin
+      Customs      refused: too thin
+      Delays       refused: needs Ibis; too thin
+      Etiquette    refused: needs Acorn, Bell; too thin
+      Ferries      refused: needs Eel; too thin
+      Grievances   refused: needs Thumb; too thin
+      Heraldry     refused: needs Thumb; too thin
+      Ink          refused: too thin
+      remelt       . . C G . .   6 left
+      permit       refused: needs Acorn, Eel, Ibis; has Goose
+    """
+  expect session.respond("erase") == """
+    Your plan, in pencil:
+      (your wax)   . . . T T .   6 left
+      Grievances   . . . G G .   5 left, obliterates Thumb
+      Customs      . C C G G .   4 left
+      Customs      . C C G G .   3 left
+      Customs      . C C G G .   2 left
+      Customs      . C C G G .   1 left
+      Customs      . C C G G .   0 left
+      Etiquette    refused: needs Acorn, Bell; too thin
+      permit       not reached
+    """
+  expect session.respond("erase") == """
+    Your plan, in pencil:
+      (your wax)   . . . T T .   6 left
+      Grievances   . . . G G .   5 left, obliterates Thumb
+      Customs      . C C G G .   4 left
+      Customs      . C C G G .   3 left
+      Customs      . C C G G .   2 left
+      Customs      . C C G G .   1 left
+      Customs      . C C G G .   0 left
+      permit       refused: needs Acorn, Eel, Ibis; has Goose
+    """
+  expect session.respond("then melt r b") == """
+    Your plan, in pencil:
+      (your wax)   . . . T T .   6 left
+      Grievances   . . . G G .   5 left, obliterates Thumb
+      Customs      . C C G G .   4 left
+      Customs      . C C G G .   3 left
+      Customs      . C C G G .   2 left
+      Customs      . C C G G .   1 left
+      Customs      . C C G G .   0 left
+      remelt       . . C G . .   6 left
+      remelt       refused: already used
+      Bridges      not reached
+      permit       not reached
+    """
+  expect session.respond("erase") == """
+    Your plan, in pencil:
+      (your wax)   . . . T T .   6 left
+      Grievances   . . . G G .   5 left, obliterates Thumb
+      Customs      . C C G G .   4 left
+      Customs      . C C G G .   3 left
+      Customs      . C C G G .   2 left
+      Customs      . C C G G .   1 left
+      Customs      . C C G G .   0 left
+      remelt       . . C G . .   6 left
+      remelt       refused: already used
+      permit       not reached
+    """
+  expect session.respond("erase") == """
+    Your plan, in pencil:
+      (your wax)   . . . T T .   6 left
+      Grievances   . . . G G .   5 left, obliterates Thumb
+      Customs      . C C G G .   4 left
+      Customs      . C C G G .   3 left
+      Customs      . C C G G .   2 left
+      Customs      . C C G G .   1 left
+      Customs      . C C G G .   0 left
+      remelt       . . C G . .   6 left
+      permit       refused: needs Acorn, Eel, Ibis; has Goose
+    """
+  expect session.respond("go") == """
+    You make the rounds:
+      Grievances   . . . G G .   5 left, obliterates Thumb
+      Customs      . C C G G .   4 left
+      Customs      . C C G G .   3 left
+      Customs      . C C G G .   2 left
+      Customs      . C C G G .   1 left
+      Customs      . C C G G .   0 left
+      remelt       . . C G . .   6 left
+
+       .---1-------2-------3-------4-------5-------6---.
+      (        |       | Crown | Goose |       |        )   6 of 6 stamps left
+       '----------------=== ribbon ====----------------'    remelt used
+    """
+  expect session.respond("survey") == """
+    You peer in at every window:
+      (your wax)   . . C G . .   6 left
+      Agriculture  refused: needs Bell; has Goose
+      Bridges      B . B G . .   5 left, obliterates Crown
+      Customs      . C C G . .   5 left
+      Delays       refused: needs Ibis
+      Etiquette    refused: needs Acorn, Bell
+      Ferries      refused: needs Eel
+      Grievances   refused: needs Thumb
+      Heraldry     refused: needs Thumb
+      Ink          I I C G . .   5 left
+      remelt       refused: already used
+      permit       refused: needs Acorn, Eel, Ibis; has Goose
+    """
+  expect session.respond("undo") == """
+    All record of the remelt is mislaid.
+
+       .---1-------2-------3-------4-------5-------6---.
+      (        | Crown | Crown | Goose | Goose |        )   0 of 6 stamps left
+       '----------------=== ribbon ====----------------'    remelt unused
+    """
+  expect session.respond("plan") == """
+    Your plan, in pencil:
+      (your wax)   . C C G G .   0 left
+      remelt       . . C G . .   6 left
+      permit       refused: needs Acorn, Eel, Ibis; has Goose
+    """
+  expect session.respond("route") == """
+    Your route so far:
+      (fresh wax)  . . . T T .   6 left
+      Grievances   . . . G G .   5 left, obliterates Thumb
+      Customs      . C C G G .   4 left
+      Customs      . C C G G .   3 left
+      Customs      . C C G G .   2 left
+      Customs      . C C G G .   1 left
+      Customs      . C C G G .   0 left
+    """
+}
