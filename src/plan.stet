@@ -15,15 +15,28 @@ pub fn Plan.extend(edit self, moves: [Move]) { @moves.extend(moves) }
 
 pub fn Plan.erase(edit self) { _ = @moves.pop() }
 
+// The plan as it would be if no move had been struck off. Play never loses or reorders these.
+pub spec fn Plan.unstruck(self) -> [Move] { @struck.filter_map(entry => entry) + @moves }
+
 // Keeps up with a move that was accepted.
 pub fn Plan.follow(edit self, move: Move) {
+  claim @unstruck() == (old self).unstruck()
+
   if @moves.first() == move { @struck.push(@moves.remove(0)) } else { @struck.push(none) }
 }
 
 pub fn Plan.undo(edit self) {
+  claim @unstruck() == (old self).unstruck()
+
   if @struck.pop() is some(some(move)) { @moves.insert(0, move) }
 }
 
 pub fn Plan.restart(edit self) {
-  while not @struck.is_empty() { @undo() }
+  claim @struck.is_empty() and @moves == (old self).unstruck()
+
+  while not @struck.is_empty() {
+    invariant @unstruck() == (old self).unstruck()
+
+    @undo()
+  }
 }

@@ -25,13 +25,31 @@ pub spec fn is_shortest_win(offices: Bureaucracy, start: Wax, route: [Move]) -> 
 
 // Returns `start`, and then the wax after each move, up to the first that's refused.
 pub fn trail(offices: Bureaucracy, start: Wax, route: [Move]) -> List<Wax> {
+  claim 1 <= result.size <= route.size + 1
+  claim result.get(route.size) == outcome(offices, start, route)
+  claim every count in 0..=route.size {
+    result.get(count) == outcome(offices, start, route[..count])
+  }
+
   var reached: List<Wax> = [start]
   for at, move in route {
+    invariant reached.size == at + 1
+    invariant every count in 0..=at { outcome(offices, start, route[..count]) == reached[count] }
+
     next = offices.after(reached[at], move) else break
     reached.push(next)
   }
 
+  proof a_refusal_ends_the_route(offices, start, route, reached.size)
   reached
+}
+
+proof fn a_refusal_ends_the_route(offices: Bureaucracy, start: Wax, route: [Move], count: Int) {
+  claim if 0 <= count <= route.size and outcome(offices, start, route[..count]) is none {
+    every later in count..=route.size { outcome(offices, start, route[..later]) is none }
+  }
+
+  if 0 <= count < route.size { a_refusal_ends_the_route(offices, start, route, count + 1) }
 }
 
 // No route remelts twice, or gets more stamps out of the wax than two meltings' worth.

@@ -16,8 +16,16 @@ pub type Status = playing | granted | abandoned
 pub type Session { game: Game, plan: Plan, porter: Porter, pub readonly status: Status = :playing }
   claim if @status is :granted { @game.puzzle.offices.permit_office.approves(@game.wax) }
 
+  // The plan's record lines up with the game's last moves, so undo puts back the move that it
+  // undoes.
+  claim @plan.struck.size <= @game.moves.size
+  claim every at, entry in @plan.struck {
+    entry is none or entry == @game.moves[@game.moves.size - @plan.struck.size + at]
+  }
+
 pub fn Session.new(puzzle: Puzzle) -> Session {
   claim result.game.puzzle == puzzle and result.game.moves.is_empty() and result.status is :playing
+  claim result.plan.moves.is_empty()
 
   Session { game: Game(puzzle), plan: Plan([]), porter: Porter() }
 }
@@ -42,6 +50,8 @@ pub fn Session.respond(edit self, line: Str) -> Text {
   proved require @status is :playing
   spec offices = (old @game).puzzle.offices
   spec typed = commands.parse(line)
+  spec planned = (old @plan).moves
+  spec struck = (old @plan).struck
   claim never panics except [porter.lose_count]
   claim @game.puzzle == old @game.puzzle
 
@@ -66,13 +76,36 @@ pub fn Session.respond(edit self, line: Str) -> Text {
     some(:restart) => @game.moves.is_empty()
     some(:survey | :survey_plan | :show_plan | :unknown_move(_) | :route) => self == old self
     some(:replace_plan(_) | :extend_plan(_) | :erase) => @game == old @game
-    some(:go) => self == old self or @game.moves == old @game.moves + old @plan.moves
+    some(:go) => if routes.outcome(offices, old @game.wax, planned) is some(end) {
+      @game.wax == end and @game.moves == old @game.moves + planned
+    } else {
+      self == old self
+    }
     some(:hint | :look | :help | :quit) | none => @game == old @game
+  }
+
+  // The plan follows the play, and otherwise changes only when it's edited.
+  claim match typed {
+    some(:move(move)) if @game != old @game => if planned.first() == move {
+      @plan.moves == planned[1..] and @plan.struck == struck + [some(move)]
+    } else {
+      @plan.moves == planned and @plan.struck == struck + [none]
+    }
+    some(:go) if @game != old @game =>
+      @plan.moves.is_empty() and @plan.struck == struck + planned.map(move => some(move))
+    some(:undo) if struck.last() is some(entry) => struck == @plan.struck + [entry]
+      and if entry is some(move) { @plan.moves == [move] + planned } else { @plan.moves == planned }
+    some(:restart) => @plan.moves == (old @plan).unstruck()
+    some(:replace_plan(moves)) => @plan.moves == moves and @plan.struck.is_empty()
+    some(:extend_plan(moves)) => @plan.moves == planned + moves and @plan.struck == struck
+    some(:erase) => @plan.moves == planned[..max(planned.size - 1, 0)] and @plan.struck == struck
+    else => @plan == old @plan
   }
 
   claim (@status is :abandoned) == (typed is some(:quit))
   claim if @status is :granted { typed is some(:permit) }
   claim @porter.hints_given == old @porter.hints_given + if typed is some(:hint) { 1 } else { 0 }
+  claim typed is some(:hint) or @porter == old @porter
 
   command =
     commands.parse(line) else return "No office answers to that. Type help for the commands."
@@ -130,6 +163,9 @@ fn Session.survey_plan(self) -> Text {
 // Makes the move, or else returns the reasons why it's refused. Typing it and `go` both come here.
 fn Session.make_move(edit self, move: Move) -> List<Objection> {
   proved require @status is :playing
+  claim if @game.puzzle.offices.after(old @game.wax, move) is some(next) {
+    @game.wax == next and @game.moves == old @game.moves + [move]
+  }
 
   objections = @game.play(move)
   if objections.is_empty() { @plan.follow(move) }
@@ -156,12 +192,37 @@ fn Session.play(edit self, move: Move) -> Text {
 fn Session.go(edit self) -> Text {
   proved require @status is :playing
 
+  spec planned = (old @plan).moves
+  claim if not planned.is_empty()
+      and routes.outcome(@game.puzzle.offices, old @game.wax, planned) is some(end) {
+    @game.wax == end
+      and @game.moves == old @game.moves + planned
+      and @plan.moves.is_empty()
+      and @plan.struck == old @plan.struck + planned.map(move => some(move))
+      and result.ends_with(display.seal(end))
+  } else {
+    self == old self
+  }
+
+  claim @game.puzzle == old @game.puzzle and @porter == old @porter and @status is :playing
+
   if @plan.moves.is_empty() { return no_plan }
-  accepted = routes.trail(@game.puzzle.offices, @game.wax, @plan.moves).size - 1
-  if accepted < @plan.moves.size { return "You stay where you are.\n{@show_plan()}" }
+  trail = routes.trail(@game.puzzle.offices, @game.wax, @plan.moves)
+  if trail.get(@plan.moves.size) is none { return "You stay where you are.\n{@show_plan()}" }
 
   rounds = rows.rounds(@game.puzzle.offices, @game.wax, @plan.moves)
-  for move in copy @plan.moves { _ = @make_move(move) }
+  for at, move in copy @plan.moves {
+    invariant @game.puzzle == old @game.puzzle and @porter == old @porter and @status is :playing
+    invariant routes.outcome(@game.puzzle.offices, old @game.wax, planned[..at]) == @game.wax
+    invariant @game.moves == old @game.moves + planned[..at] and @plan.moves == planned[at..]
+    invariant @plan.struck == old @plan.struck + planned[..at].map(made => some(made))
+
+    prove routes.outcome(@game.puzzle.offices, old @game.wax, planned[..at + 1])
+      == trail.get(at + 1)
+    prove @game.puzzle.offices.after(@game.wax, move) == trail[at + 1]
+    _ = @make_move(move)
+  }
+
   "{rounds}\n\n{display.seal(@game.wax)}"
 }
 
