@@ -59,6 +59,9 @@ fn row(ministry: Str, mark: Str, spaces: Str, demands: Str, refuses: Str) -> Tex
 
 pub fn titles(marks: [Mark]) -> Text {
   claim every mark in marks { result.contains(mark.title) }
+  claim every mark: Mark {
+    if result.has(mark.title[0]) { marks.has(mark) }
+  }
 
   names = marks.map(mark => mark.title)
   proof text_lemmas.join_has_each(names, ", ")

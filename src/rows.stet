@@ -1,48 +1,85 @@
 // Draws what moves would do to the wax, with one row for each. Nothing here makes a move.
 import ./bureaucracy { Bureaucracy, Move, Objection }
 import ./display
-import ./routes
+import ./routes { outcome }
+import ./text_lemmas
 import ./wax { Mark, Wax }
 
 // Tries each move, and the permit, on the same wax.
 pub fn survey(offices: Bureaucracy, wax_name: Str, wax: Wax) -> Text {
-  var lines: List<Text> = ["You peer in at every window:", row(wax_name, sketch(wax))]
+  claim result.contains(wax_row(wax_name, wax))
+  claim every move: Move { result.contains(move_row(offices, wax, move)) }
+  claim result.ends_with(permit_row(offices, wax))
+
+  var lines: List<Text> = ["You peer in at every window:", wax_row(wax_name, wax)]
   lines.append(routes.all_moves.map(move => move_row(offices, wax, move)))
   lines.push(permit_row(offices, wax))
+  prove every move: Move { routes.all_moves.has(move) }
+  prove every move: Move { lines.has(move_row(offices, wax, move)) }
+  proof text_lemmas.join_has_each(lines, "\n")
   lines.join("\n")
 }
 
 pub fn plan(offices: Bureaucracy, wax: Wax, moves: [Move]) -> Text {
-  var lines: List<Text> = ["Your plan, in pencil:", row("(your wax)", sketch(wax))]
+  claim result.contains(wax_row("(your wax)", wax))
+  claim every line in in_turn(offices, wax, moves) { result.contains(line) }
+  claim result.ends_with(permit_row(offices, outcome(offices, wax, moves)))
+
+  var lines: List<Text> = ["Your plan, in pencil:", wax_row("(your wax)", wax)]
   lines.append(in_turn(offices, wax, moves))
   lines.push(permit_row(offices, routes.trail(offices, wax, moves).get(moves.size)))
   lines.join("\n")
 }
 
 pub fn rounds(offices: Bureaucracy, start: Wax, moves: [Move]) -> Text {
+  claim result.ends_with(in_turn(offices, start, moves).join("\n"))
+
   "You make the rounds:\n{in_turn(offices, start, moves).join("\n")}"
 }
 
 pub fn route(offices: Bureaucracy, fresh: Wax, moves: [Move]) -> Text {
-  var lines: List<Text> = ["Your route so far:", row("(fresh wax)", sketch(fresh))]
+  claim result.contains(wax_row("(fresh wax)", fresh))
+  claim every line in in_turn(offices, fresh, moves) { result.contains(line) }
+
+  var lines: List<Text> = ["Your route so far:", wax_row("(fresh wax)", fresh)]
   lines.append(in_turn(offices, fresh, moves))
   lines.join("\n")
 }
 
 // Tries each move on the wax that the one before it leaves.
 fn in_turn(offices: Bureaucracy, start: Wax, moves: [Move]) -> List<Text> {
+  claim result.size == moves.size
+  claim every at in 0..moves.size {
+    result[at] == move_row(offices, outcome(offices, start, moves[..at]), moves[at])
+  }
+
   trail = routes.trail(offices, start, moves)
   List.filled_by(moves.size, at => move_row(offices, trail.get(at), moves[at]))
 }
 
+fn wax_row(name: Str, wax: Wax) -> Text { row(name, sketch(wax)) }
+
 // `reached` is the wax that gets this far, or none if an earlier move is refused.
 fn move_row(offices: Bureaucracy, reached: Wax?, move: Move) -> Text {
+  claim result.starts_with("  {move.title()} ")
+  claim match reached {
+    none => result.ends_with("not reached")
+    some(wax) if offices.after(wax, move) is some(after) => result.ends_with(approval(wax, after))
+    some(wax) => result.ends_with(refusal(offices.objections(wax, move)))
+  }
+
   wax = reached else return row(move.title(), "not reached")
   if offices.after(wax, move) is some(after) { return row(move.title(), approval(wax, after)) }
   row(move.title(), refusal(offices.objections(wax, move)))
 }
 
 fn permit_row(offices: Bureaucracy, reached: Wax?) -> Text {
+  claim match reached {
+    none => result.ends_with("not reached")
+    some(wax) if offices.permit_office.approves(wax) => result.ends_with("would be granted")
+    some(wax) => result.ends_with(refusal(offices.permit_office.objections(wax)))
+  }
+
   wax = reached else return row("permit", "not reached")
   objections = offices.permit_office.objections(wax)
   row("permit", if objections.is_empty() { "would be granted" } else { refusal(objections) })
@@ -53,11 +90,36 @@ fn row(name: Str, entry: Str) -> Text { "  {name.pad_end(13)}{entry}" }
 fn sketch(wax: Wax) -> Text { "{display.initials(wax.spaces)}   {wax.stamps_left} left" }
 
 fn approval(before: Wax, after: Wax) -> Text {
+  claim result.starts_with("{display.initials(after.spaces)}   {after.stamps_left} left")
+  claim if before.marks_lost(after).is_empty() {
+    result == sketch(after)
+  } else {
+    result == "{sketch(after)}, obliterates {display.titles(before.marks_lost(after))}"
+  }
+
   lost = before.marks_lost(after)
   sketch(after) + if lost.is_empty() { "" } else { ", obliterates {display.titles(lost)}" }
 }
 
 fn refusal(objections: [Objection]) -> Text {
+  spec needed = Mark.all.filter(mark => objections.has(:missing(mark)))
+  spec refused = Mark.all.filter(mark => objections.has(:unwanted(mark)))
+  claim every objection in objections {
+    match objection {
+      :missing(_) => result.contains("needs {display.titles(needed)}")
+      :unwanted(_) => result.contains("has {display.titles(refused)}")
+      :too_thin => result.contains("too thin")
+      :already_remelted => result.contains("already used")
+    }
+  }
+
+  // No other mark is named, not even by its capital letter.
+  claim every mark: Mark {
+    if result.has(mark.title[0]) {
+      objections.has(:missing(mark)) or objections.has(:unwanted(mark))
+    }
+  }
+
   missing = Mark.all.filter(mark => objections.has(:missing(mark)))
   unwanted = Mark.all.filter(mark => objections.has(:unwanted(mark)))
   var parts = List<Text>()

@@ -102,6 +102,19 @@ pub fn Session.respond(edit self, line: Str) -> Text {
     else => @plan == old @plan
   }
 
+  // Rows are drawn for the wax and the moves that the player asked about.
+  claim match typed {
+    some(:survey) => result == rows.survey(offices, "(your wax)", @game.wax)
+    some(:survey_plan) => result == @survey_plan()
+    some(:show_plan | :replace_plan(_) | :extend_plan(_) | :erase) if not @plan.moves.is_empty() =>
+      result == rows.plan(offices, @game.wax, @plan.moves)
+    some(:go) if @game != old @game =>
+      result.starts_with(rows.rounds(offices, old @game.wax, planned))
+    some(:go) => result.ends_with(@show_plan())
+    some(:route) => result == rows.route(offices, @game.puzzle.start, @game.moves)
+    else => true
+  }
+
   claim (@status is :abandoned) == (typed is some(:quit))
   claim if @status is :granted { typed is some(:permit) }
   claim @porter.hints_given == old @porter.hints_given + if typed is some(:hint) { 1 } else { 0 }
@@ -155,6 +168,13 @@ fn Session.show_plan(self) -> Text {
 }
 
 fn Session.survey_plan(self) -> Text {
+  spec offices = @game.puzzle.offices
+  claim @plan.moves.is_empty() or any count in 0..=@plan.moves.size {
+    routes.outcome(offices, @game.wax, @plan.moves[..count]) is some(wax)
+      and (count == @plan.moves.size or offices.after(wax, @plan.moves[count]) is none)
+      and result == rows.survey(offices, "(planned)", wax)
+  }
+
   if @plan.moves.is_empty() { return no_plan }
   trail = routes.trail(@game.puzzle.offices, @game.wax, @plan.moves)
   rows.survey(@game.puzzle.offices, "(planned)", trail[trail.size - 1])
@@ -199,9 +219,10 @@ fn Session.go(edit self) -> Text {
       and @game.moves == old @game.moves + planned
       and @plan.moves.is_empty()
       and @plan.struck == old @plan.struck + planned.map(move => some(move))
+      and result.starts_with(rows.rounds(@game.puzzle.offices, old @game.wax, planned))
       and result.ends_with(display.seal(end))
   } else {
-    self == old self
+    self == old self and result.ends_with(@show_plan())
   }
 
   claim @game.puzzle == old @game.puzzle and @porter == old @porter and @status is :playing

@@ -55,6 +55,8 @@ pub fn Wax.shows(self, mark: Mark) -> Bool {
 
 // Returns the marks that this wax shows and `after` doesn't, in alphabetical order.
 pub fn Wax.marks_lost(self, after: Wax) -> List<Mark> {
+  claim every mark: Mark { result.has(mark) == (@shows(mark) and not after.shows(mark)) }
+
   Mark.all.filter(mark => @shows(mark) and not after.shows(mark))
 }
 
