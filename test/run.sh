@@ -27,6 +27,13 @@ done
 grep -q 'No office answers to that' out
 grep -q 'You go home without a permit' out
 
+# A plan of a million moves is kept whole, and follows the play. Each time that it's shown, six
+# stamps are accepted and one is refused, and the other moves and the permit aren't reached.
+{ printf 'plan g'; yes ' c' | head -n 999999 | tr -d '\n'; printf '\ng\nc\nrestart\ngo\n'; } > moves
+"$PROGRAM" --seed 1 < moves > out
+grep -q 'You stay where you are' out
+test "$(grep -c 'not reached' out)" -eq $((2 * (1000000 - 7 + 1)))
+
 # The game ends with its input.
 "$PROGRAM" < /dev/null > out
 grep -q 'To play this petition again' out
