@@ -34,9 +34,5 @@ pub fn Plan.undo(edit self) {
 pub fn Plan.restart(edit self) {
   claim @struck.is_empty() and @moves == (old self).unstruck()
 
-  while not @struck.is_empty() {
-    invariant @unstruck() == (old self).unstruck()
-
-    @undo()
-  }
+  while not @struck.is_empty() { @undo() }
 }
