@@ -35,7 +35,26 @@ the wax, but a refusal costs nothing. Type one command on each line.
 | `remelt` | once only, restore the wax. This wipes all spaces but 3 and 4, which lie on the ribbon |
 | `hint` | learn the last move before the permit and why it's needed, then the one before that, and so on. If you're stuck, learn how many moves to undo |
 | `undo`, `restart` | take back one move, or all of them |
+| `survey` | see what each ministry, the remelt and the permit would do to your wax |
+| `plan g c remelt b` | pencil in a new plan, and see how it would go. `plan` alone shows it again |
+| `then a e`, `erase` | add moves to the end of the plan, or rub out its last one |
+| `survey plan` | survey the wax where the plan ends, or just before its first refusal |
+| `go` | make all of the plan's moves, or none if any would be refused. Each counts separately |
+| `route` | see the moves that you've made and not undone |
 | `look`, `help`, `quit` | see the directory, see the commands, or give up |
+
+Pencil costs nothing. This is `plan g c a e` on the same petition:
+
+    Your plan, in pencil:
+      (your wax)   . . . T T .   6 left
+      Grievances   . . . G G .   5 left, obliterates Thumb
+      Customs      . C C G G .   4 left
+      Agriculture  refused: needs Bell; has Goose
+      Etiquette    not reached
+      permit       not reached
+
+When you make the plan's first move, it's struck off. `undo` and `restart` put it back, unless
+`plan` has replaced the plan since.
 
 | `--level` | Stamps before the wax is too thin | Fewest moves that win | Marks that the permit demands |
 |-|-|-|-|
@@ -81,6 +100,27 @@ the wax, but a refusal costs nothing. Type one command on each line.
 The proof stops at the route, the reasons and the number of moves to undo. That `hint` prints them,
 and in what words, is only tested.
 
+**The pencil**
+
+- `survey`, `plan`, `then`, `erase` and `route` leave your wax, your moves and your hints as they
+  are.
+- If every move of the plan would be accepted, `go` leaves the wax, the moves, the plan and the
+  hints as typing them would. Otherwise it changes nothing. It never presents the petition.
+- `plan` replaces the plan, `then` adds to its end, and `erase` removes its last move. An accepted
+  move is struck off exactly when it's the plan's first. `undo` puts it back at the front unless the
+  plan has been replaced, and `restart` puts all such moves back in order. Nothing else changes the
+  plan.
+- A survey has a row for every ministry, the remelt and the permit, each tried on your wax, or on
+  the wax where the plan ends or is first refused. A plan, a `go` and a route have a row for each
+  move, tried on the wax that the moves before it leave. A plan ends with the permit's row, and
+  says `not reached` for all that follows a refusal.
+- The row for an accepted move has the wax and the stamps that making it would leave, and just the
+  marks that it would obliterate. The row for a refusal has every unmet requirement, and its reasons
+  name no other mark.
+
+The order of the rows and of a refusal's parts is only tested. So are the headings, the names and
+the padding, and that there's no extra row, or extra part such as a stray `too thin`.
+
 **The screen**
 
 - Any reply that changes the wax ends with the seal, drawn from the wax as it now is. The opening,
@@ -107,12 +147,14 @@ Those two steps are only tested, and so is that nothing more is listed than shou
 - That each reply is printed, and the exit codes.
 - The words for an approval, a remelt, a hint and the score, and how far back each hint reaches. The
   tests win games by following the printed hints.
-- That the help lists each command, and the spaces that a remelt spares. Nothing checks the rest of
-  its words.
+- That hints ignore the plan, and the replies to an empty plan and to a wrong word in one.
+- That the help lists each command, and the spaces that a remelt spares. The rest of its words are
+  only compared with a copy.
 - That an office lists no mark or space twice.
 - That the generator finds a petition at all. It draws until it does, which took under half a second
   for each of 10,000 hard seeds.
 
 Random games are also compared, move by move, with a plain model of the rules in src/model.tests. In
 some of them, src/screen.tests reads the printed directory, seal, refusals and hints back as a
-player would, and they have to agree with the model exactly.
+player would, and they have to agree with the model exactly. Others mix play with the pencil
+commands, whose rows have to match those of src/pencil_model.tests letter for letter.
