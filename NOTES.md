@@ -1,7 +1,9 @@
 # Notes
 
 ## Open questions about the spec
-None.
+- What should `--stamps N` do when the petition can't be won on that wax, as with `--seed 1
+  --stamps 3`? The ticket allows any N from 3 to 12, but rule 5 says that every petition can be won.
+  Rule 5 is kept, so the game refuses to deal it. Would you rather play it, after a warning?
 
 ## Rules that must always hold
 1. A stamp replaces exactly the spaces it covers, and leaves the others as they were.
@@ -19,6 +21,9 @@ None.
 9. Pencil costs nothing: of `survey`, `plan`, `then`, `erase`, `go` and `route`, only `go` changes
    my wax or my score. None counts as a hint, or says whether the permit is still within reach.
 10. `go` leaves me exactly where typing its moves would, or exactly where I was.
+11. With `--stamps N`, fresh or remelted wax takes exactly N stamps.
+12. The options on the last line bring back the very game that I played.
+13. Without `--stamps`, every game is exactly as it was before that option was added.
 
 ## Other rules
 - A visit or a remelt is one move. Refusals, moves that were undone and presenting the petition
@@ -29,7 +34,13 @@ None.
 - The thumbprint can't be pressed again once it's gone.
 - The permit has to be asked for, and the Permit Office accepts wax that's too thin for a stamp.
 - Every ministry demands one or two marks, refuses one or two, covers two or three spaces, and can
-  be reached by some order of visits.
+  be reached by some order of visits on the level's own wax. Thinner wax may put one out of reach.
+- Wax on which the petition can't be won is a wrong option: nothing is printed but a message on
+  standard error that names `--stamps`.
+- Without `--seed`, the game picks among the petitions that can be won on the wax. It refuses only
+  wax that's too thin for the whole level: 3 stamps on normal, and 3 to 5 on hard.
+- The opening's second line and the last line give the stamps whenever `--stamps` is given, even if
+  it's the level's own number.
 - Hints follow a shortest route. If a move changes how that route ends, they resume from the part
   that's still the same. They ignore the plan.
 - A hint says that a move will "blot out" a mark only if no space shows it afterward. Otherwise it
