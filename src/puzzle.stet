@@ -24,3 +24,8 @@ pub fn Puzzle.verified(offices: Bureaucracy, start: Wax) -> Puzzle? {
   solution = try routes.solve(offices, start)
   Puzzle { offices, start, solution }
 }
+
+// Returns the same petition on wax that takes this many stamps, or none if it can't be won there.
+pub fn Puzzle.on_wax(self, stamps: Size) -> Puzzle? {
+  Puzzle.verified(@offices, @start.with_thickness(stamps))
+}

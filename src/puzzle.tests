@@ -1,4 +1,4 @@
-import ./samples { small_bureaucracy, small_route, small_wax }
+import ./samples { small_bureaucracy, small_puzzle, small_route, small_wax }
 
 test "a bureaucracy is kept only if it has a path to the permit" {
   expect Puzzle.verified(small_bureaucracy(), small_wax())?.solution == small_route
@@ -6,4 +6,15 @@ test "a bureaucracy is kept only if it has a path to the permit" {
   var hopeless = small_bureaucracy()
   hopeless.permit_office.demands.push(:ibis)
   expect Puzzle.verified(hopeless, small_wax()) is none
+}
+
+test "other wax has the same offices and thumbprint, and its own shortest route" {
+  (stamps, moves) = each((3, 5), (4, 4), (12, 4))
+  puzzle = small_puzzle().on_wax(stamps) else panic("it can be won")
+  expect puzzle.offices == small_bureaucracy() and puzzle.start == Wax([0, 1], stamps)
+  expect puzzle.solution.size == moves
+}
+
+test "a petition isn't put on wax that's too thin to win on" {
+  expect small_puzzle().on_wax(each(1, 2)) is none
 }

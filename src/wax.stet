@@ -47,6 +47,11 @@ pub fn Wax.new(thumbprint: [Space], thickness: Size) -> Wax {
   }
 }
 
+// Returns fresh wax that shows the same marks, and takes this many stamps.
+pub fn Wax.with_thickness(self, thickness: Size) -> Wax {
+  Wax { spaces: @spaces, thickness, stamps_left: thickness, is_remelted: false }
+}
+
 pub fn Wax.shows(self, mark: Mark) -> Bool {
   claim result == any space in 0..space_count { @spaces[space] == mark }
 
