@@ -14,6 +14,9 @@ pub table Level | thickness: Size | permit_demands: Size | min_moves: Int | max_
   hard   | 7 | 4 | 12 | 15 | 7
 }
 
+// How thick a player may ask for the wax to be.
+pub type Stamps = Int where 3 <= it <= 12
+
 const all_spaces: List<Space> = [0, 1, 2, 3, 4, 5]
 
 // The ministries that ask only for a thumbprint. With two, the first move is already a choice.
@@ -67,6 +70,13 @@ pub fn generate(seed: Int, level: Level) -> Puzzle {
   loop {
     if draw_puzzle(edit rng, level) is some(puzzle) { return puzzle }
   }
+}
+
+// Returns the seed's petition, on the level's own wax unless `stamps` is given. It returns none if
+// the petition can't be won on that wax.
+pub fn deal(seed: Int, level: Level, stamps: Stamps?) -> Puzzle? {
+  usual = generate(seed, level)
+  if stamps is some(count) { usual.on_wax(count) } else { usual }
 }
 
 fn draw_puzzle(edit rng: Rng, level: Level) -> Puzzle? {

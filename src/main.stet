@@ -1,13 +1,14 @@
 // Reads the options, deals a petition, and passes lines between the player and the session.
 import cli
 import io
-import ./generator { Level }
+import ./generator { Level, Stamps }
 import ./session { Session }
 
 // Carry one wax seal through nine ministries, and come out with a permit.
 data Options {
   seed: Int?,              // which petition to play (a random one if it's left out)
   level: Level = :normal,  // how long the way to the permit is
+  stamps: Stamps?,         // how many stamps the wax takes, in place of the level's number
 }
 
 Options is cli.Cli { level as "--level" }
@@ -17,20 +18,33 @@ const random_seeds = 1_000_000
 
 fn main() -> u8 {
   // The petition is the one that was asked for.
-  claim before generator.generate(dealt_seed, dealt_level) {
+  claim before generator.deal(dealt_seed, dealt_level, dealt_stamps) {
     any cli.read<Options>(_, _, _, _, _) returned asked {
-      dealt_level == asked.level and (asked.seed is none or asked.seed == dealt_seed)
+      dealt_level == asked.level
+        and dealt_stamps == asked.stamps
+        and (asked.seed is none or asked.seed == dealt_seed)
     }
   }
 
-  claim before Session.new(puzzle) { last generator.generate returned puzzle }
+  claim before Session.new(puzzle) { last generator.deal returned some(puzzle) }
 
   options = cli.read<Options>("ministries") catch e { return cli.report(e) }
   seed = options.seed else Random.below(random_seeds)
-  var session = Session(generator.generate(seed, options.level))
-  Console.print("NINE MINISTRIES, ONE SEAL\nPetition {seed} ({options.level.name})\n")
+  puzzle = generator.deal(seed, options.level, options.stamps)
+    else return cli.report(cli.invalid("ministries", "--stamps is too few to win this petition"))
+
+  (wax_note, wax_option) = if options.stamps is some(count) {
+    (", {count} stamps", " --stamps {count}")
+  } else {
+    ("", "")
+  }
+
+  var session = Session(puzzle)
+  Console.print("NINE MINISTRIES, ONE SEAL\nPetition {seed} ({options.level.name}{wax_note})\n")
   converse(edit session) catch e { return io.report(1, "ministries: {e}") }
-  Console.print("To play this petition again: --level {options.level.name} --seed {seed}")
+  Console.print(
+    "To play this petition again: --level {options.level.name} --seed {seed}{wax_option}"
+  )
   0
 }
 

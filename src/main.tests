@@ -95,3 +95,57 @@ test "a hint doesn't say that a move blots out a mark which it leaves showing" w
     expect hints.contains("remelt, to blot out part of the Goose that Agriculture refuses.")
   })
 }
+
+test "any stamps but a whole number from 3 to 12 are a wrong option" with scenarios {
+  options = each(
+    "--seed 1 --stamps 13",
+    "--level easy --seed 3 --stamps 2",
+    "--seed 1 --stamps five",
+    "--stamps 0",
+    "--stamps -4",
+    "--stamps 4.5",
+    "--stamps 99999999999999999999",
+    "--stamps=",
+    "--stamps",
+  )
+  with_tool(() => expect_stamps_refused(options))
+}
+
+fn expect_stamps_refused(options: Str) {
+  result = run_command(options, input: "look\n")
+  expect result.exit_code == 2 and result.stdout == "" and result.stderr.contains("--stamps")
+}
+
+test "a petition isn't dealt on wax that's too thin to win on" with scenarios {
+  with_tool(
+    () => expect_stamps_refused(each("--seed 1 --stamps 3", "--level hard --seed 0 --stamps 5"))
+  )
+}
+
+test "the level's own stamps change only the second line and the last" with scenarios {
+  (level, stamps) = each(("easy", 7), ("normal", 6), ("hard", 7))
+  input = "hint\nsurvey\nremelt\nhint\nrestart\nquit\n"
+  with_tool(() => {
+    usual = run_command("--level {level} --seed 1", input).stdout
+    expected = usual
+      .replace("({level})", "({level}, {stamps} stamps)")
+      .replace("--seed 1", "--seed 1 --stamps {stamps}")
+    expect run_command("--level {level} --seed 1 --stamps {stamps}", input).stdout == expected
+  })
+}
+
+test "the wax takes just the stamps that were asked for: fresh, remelted and restarted"
+    with scenarios {
+  stamps = each(4..=12)
+  with_tool(() => {
+    // Customs can be visited again and again, before the remelt and after it.
+    input = "g\n" + "c\n".repeat(stamps) + "remelt\n" + "c\n".repeat(stamps + 1)
+    printed = run_command("--seed 1 --stamps {stamps}", input: "{input}restart\n{input}").stdout
+    [fresh, remelted, restarted, remelted_again, _] =
+      printed.split_text("too thin").list() else panic("the wax wears out four times")
+    for melting in [fresh, remelted, restarted, remelted_again] {
+      expect melting.count("Approved") == stamps
+      expect melting.contains(" {stamps} of {stamps} stamps left")
+    }
+  })
+}

@@ -56,4 +56,6 @@ yes look | head -n 10000 > moves
 test "$(cat code)" -eq 141
 test ! -s errors
 
-"$PROGRAM" --help | grep -q usage
+"$PROGRAM" --help > out
+grep -q usage out
+grep -q -e '--stamps N' out
