@@ -17,6 +17,10 @@ pub table Level | thickness: Size | permit_demands: Size | min_moves: Int | max_
 // How thick a player may ask for the wax to be.
 pub type Stamps = Int where 3 <= it <= 12
 
+// On thinner wax than this, two meltings and the remelt between them make fewer moves than any of
+// the level's petitions needs.
+pub fn Level.min_stamps(self) -> Int { @min_moves / 2 }
+
 const all_spaces: List<Space> = [0, 1, 2, 3, 4, 5]
 
 // The ministries that ask only for a thumbprint. With two, the first move is already a choice.

@@ -45,3 +45,11 @@ test "some order of visits reaches each ministry" (seed: Int) {
     expect reachable.any((_, route) => route.has(:visit(ministry)))
   }
 }
+
+// If none could, the game would never finish picking a seed.
+test "some petitions can be won on the thinnest wax that each level allows" {
+  (level, stamps) =
+    each((Level.easy, Stamps(3)), (Level.normal, Stamps(4)), (Level.hard, Stamps(6)))
+  expect max(level.min_stamps(), 3) == stamps
+  expect [0, 1, 2, 3, 4, 5].any(seed => deal(seed, level, stamps) is not none)
+}

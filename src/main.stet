@@ -2,6 +2,7 @@
 import cli
 import io
 import ./generator { Level, Stamps }
+import ./puzzle { Puzzle }
 import ./session { Session }
 
 // Carry one wax seal through nine ministries, and come out with a permit.
@@ -29,10 +30,7 @@ fn main() -> u8 {
   claim before Session.new(puzzle) { last generator.deal returned some(puzzle) }
 
   options = cli.read<Options>("ministries") catch e { return cli.report(e) }
-  seed = options.seed else Random.below(random_seeds)
-  puzzle = generator.deal(seed, options.level, options.stamps)
-    else return cli.report(cli.invalid("ministries", "--stamps is too few to win this petition"))
-
+  (seed, puzzle) = choose_petition(options) catch e { return cli.report(e) }
   (wax_note, wax_option) = if options.stamps is some(count) {
     (", {count} stamps", " --stamps {count}")
   } else {
@@ -46,6 +44,30 @@ fn main() -> u8 {
     "To play this petition again: --level {options.level.name} --seed {seed}{wax_option}"
   )
   0
+}
+
+// Returns a seed and its petition. Fails if the wax is too thin for the petition that was asked
+// for, or for all that the game could pick.
+fn choose_petition(options: Options) -> (Int, Puzzle) {
+  level = options.level
+  if options.stamps is some(count) and count < level.min_stamps() {
+    fail cli.invalid(
+      "ministries",
+      "no {level.name} petition can be won with --stamps below {level.min_stamps()}",
+    )
+  }
+
+  // On any wax that's left, about three petitions in ten can be won, or more.
+  loop {
+    seed = options.seed else Random.below(random_seeds)
+    if generator.deal(seed, level, options.stamps) is some(puzzle) { return (seed, puzzle) }
+    if options.seed is not none {
+      fail cli.invalid(
+        "ministries",
+        "petition {seed} ({level.name}) can't be won with so few --stamps",
+      )
+    }
+  }
 }
 
 // Returns when the game or the input ends.

@@ -117,8 +117,35 @@ fn expect_stamps_refused(options: Str) {
 }
 
 test "a petition isn't dealt on wax that's too thin to win on" with scenarios {
+  options = each(
+    "--seed 1 --stamps 3",
+    "--level hard --seed 0 --stamps 5",
+    "--level easy --seed 1 --stamps 3",
+  )
+  with_tool(() => expect_stamps_refused(options))
+}
+
+test "no seed is picked for wax that's too thin for the whole level" with scenarios {
+  options = each(
+    "--stamps 3",
+    "--level hard --stamps 3",
+    "--level hard --stamps 4",
+    "--level hard --stamps 5",
+  )
+  with_tool(() => expect_stamps_refused(options))
+}
+
+test "a seed that's picked for thin wax can be won, and the last line brings it back"
+    with scenarios {
+  (level, stamps) = each(("easy", 3), ("normal", 4), ("hard", 6))
   with_tool(
-    () => expect_stamps_refused(each("--seed 1 --stamps 3", "--level hard --seed 0 --stamps 5"))
+    () => for _ in 0..3 {
+      first = run_command("--level {level} --stamps {stamps}", input: "hint\n")
+      expect first.exit_code == 0 and first.stdout.contains("  Last of all: ")
+      expect screen.read_seal(first.stdout)?.thickness == stamps
+      options = first.stdout.cut_text("again: ").1 else panic("the last line has the options")
+      expect run_command(options.trim(), input: "hint\n") == first
+    }
   )
 }
 
