@@ -176,3 +176,29 @@ test "the wax takes just the stamps that were asked for: fresh, remelted and res
     }
   })
 }
+
+test "the second line and the last give the stamps, and the opening shows the same petition"
+    with scenarios {
+  (options, level, seed, usual_stamps, stamps) = each(
+    ("--seed 1 --stamps 4", "normal", 1, 6, 4),
+    ("--stamps 7 --seed 7", "normal", 7, 6, 7),
+    ("--level hard --seed 0 --stamps 12", "hard", 0, 7, 12),
+    ("--level easy --seed 3 --stamps=3", "easy", 3, 7, 3),
+    ("--seed 1 --stamps 6", "normal", 1, 6, 6),
+    ("--seed -3 --stamps 9", "normal", -3, 6, 9),
+  )
+  with_tool(() => {
+    again = "--level {level} --seed {seed} --stamps {stamps}"
+    result = run_command(options)
+    lines = result.stdout.lines()
+    expect result.exit_code == 0 and result.stderr == ""
+    expect lines[1] == "Petition {seed} ({level}, {stamps} stamps)"
+    expect lines.last() == "To play this petition again: {again}"
+    expect run_command(again) == result
+
+    usual = run_command("--level {level} --seed {seed}").stdout
+      .replace("{usual_stamps} of {usual_stamps}", "{stamps} of {stamps}")
+      .lines()
+    expect lines[2..lines.size - 1] == usual[2..usual.size - 1]
+  })
+}
