@@ -53,3 +53,19 @@ test "some petitions can be won on the thinnest wax that each level allows" {
   expect max(level.min_stamps(), 3) == stamps
   expect [0, 1, 2, 3, 4, 5].any(seed => deal(seed, level, stamps) is not none)
 }
+
+test "a petition is dealt on other wax just when the model can win there, in as few moves" (
+  seed: Int,
+  stamps: Stamps,
+) {
+  usual = generate(seed, :easy)
+  start = Model { ..Model(usual.start), thickness: stamps }
+  if deal(seed, :easy, stamps) is some(puzzle) {
+    expect puzzle.offices == usual.offices and Model(puzzle.start) == start
+    expect start.is_won_by(usual.offices, puzzle.solution)
+    expect not start.can_win_within(usual.offices, puzzle.solution.size - 1)
+  } else {
+    // A route is at most two meltings' stamps and the remelt.
+    expect not start.can_win_within(usual.offices, 2 * stamps + 1)
+  }
+}

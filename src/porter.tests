@@ -1,6 +1,7 @@
 import ./bureaucracy { Bureaucracy }
-import ./generator { Level }
+import ./generator { Level, Stamps }
 import ./model { Model }
+import ./puzzle { Puzzle }
 import ./samples { small_puzzle, small_wax }
 import ./screen { Purpose, Step }
 
@@ -102,8 +103,8 @@ fn is_needed(step: Step, later: [Step], offices: Bureaucracy, before: Model) -> 
   }
 }
 
-fn expect_true_hints(seed: Int, level: Level, false_start: [Move]) {
-  var game = Game(generator.generate(seed, level)), porter = Porter()
+fn expect_true_hints(puzzle: Puzzle, false_start: [Move]) {
+  var game = Game(puzzle), porter = Porter()
   for move in false_start { _ = game.play(move) }
   while hints.advise(game) is :take_back(_) { _ = game.undo() }
   offices = game.puzzle.offices
@@ -136,9 +137,18 @@ test "all that the porter says of a route comes true in the model" (
   seed: Int,
   false_start: List<Move>,
 ) {
-  expect_true_hints(seed, each(Level.easy, Level.normal), false_start)
+  expect_true_hints(generator.generate(seed, each(Level.easy, Level.normal)), false_start)
 }
 
 test "all that the porter says of a long route comes true in the model" {
-  expect_true_hints(each(1..=8), :hard, [])
+  expect_true_hints(generator.generate(each(1..=8), :hard), [])
+}
+
+test "all that the porter says comes true on any wax that's dealt" (
+  seed: Int,
+  stamps: Stamps,
+  false_start: List<Move>,
+) {
+  puzzle = generator.deal(seed, each(Level.easy, Level.normal), stamps) else return
+  expect_true_hints(puzzle, false_start)
 }

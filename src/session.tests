@@ -1,6 +1,6 @@
 import random
 import ./bureaucracy { Bureaucracy, Clerk, Ministry }
-import ./generator { Level }
+import ./generator { Level, Stamps }
 import ./model { Model }
 import ./pencil_model { Player, every_move, name_of }
 import ./samples { small_puzzle }
@@ -317,11 +317,7 @@ fn expect_true_report(printed: Str, offices: Bureaucracy, model: Model, move: Mo
 
 // At each turn this tries every command that reports on the wax. It then goes on by a move that's
 // accepted, or now and then by an undo.
-test "all that's printed agrees with the model, wherever the player goes" (
-  seed: Int,
-  picks: [u8; 16],
-) {
-  puzzle = generator.generate(seed, each(Level.easy, Level.normal))
+fn expect_true_screens(puzzle: Puzzle, picks: [u8]) {
   offices = puzzle.offices
   commands = Ministry.all.map(ministry => (copy ministry.title, Move.visit(ministry)))
     + [("remelt", Move.remelt)]
@@ -352,6 +348,13 @@ test "all that's printed agrees with the model, wherever the player goes" (
       model = next
     }
   }
+}
+
+test "all that's printed agrees with the model, wherever the player goes" (
+  seed: Int,
+  picks: [u8; 16],
+) {
+  expect_true_screens(generator.generate(seed, each(Level.easy, Level.normal)), picks)
 }
 
 // Random moves are mostly refused, so this usually chooses among those that are accepted.
@@ -413,11 +416,7 @@ fn take_turn(turn: Turn, edit rng: random.Rng, edit session: Session, edit playe
   }
 }
 
-test "the pencil commands agree with the model, and fit the terminal, whatever is played" (
-  seed: Int,
-  turns: [Turn; 40],
-) {
-  puzzle = generator.generate(seed, each(Level.easy, Level.normal))
+fn expect_true_rows(puzzle: Puzzle, seed: Int, turns: [Turn]) {
   var rng = random.new(seed), session = Session(puzzle)
   var player = Player { offices: puzzle.offices, fresh: Model(puzzle.start) }
   for turn in turns {
@@ -440,4 +439,23 @@ test "the pencil commands agree with the model, and fit the terminal, whatever i
   var plain = Session(puzzle)
   for made in player.made { _ = plain.respond(name_of(made.move)) }
   expect session.respond("hint") == plain.respond("hint")
+}
+
+test "the pencil commands agree with the model, and fit the terminal, whatever is played" (
+  seed: Int,
+  turns: [Turn; 40],
+) {
+  expect_true_rows(generator.generate(seed, each(Level.easy, Level.normal)), seed, turns)
+}
+
+test "the screen and the rows agree with the model on any wax that's dealt" (
+  seed: Int,
+  stamps: Stamps,
+  picks: [u8; 16],
+  turns: [Turn; 40],
+) {
+  puzzle = generator.deal(seed, each(Level.easy, Level.normal), stamps) else return
+  expect_true_screens(puzzle, picks)
+  expect_true_rows(puzzle, seed, turns)
+  expect Session(puzzle).opening().lines().all(line => line.size < 80)
 }

@@ -22,6 +22,20 @@ for level in easy normal hard; do
   done
 done
 
+# The thickest wax has the most states to search.
+for level in easy normal hard; do
+  for seed in 0 1 -9223372036854775808 9223372036854775807; do
+    win_by_hints --level $level --seed=$seed --stamps 12
+  done
+done
+
+# The game picks a petition that can be won on the thinnest wax, and its last line names it.
+for wax in 'easy --stamps 3' 'normal --stamps 4' 'hard --stamps 6'; do
+  again=$("$PROGRAM" --level $wax < /dev/null | sed -n 's/^To play this petition again: //p')
+  test -n "$again"
+  win_by_hints $again
+done
+
 # A 20 MB line is only an unknown command, and the last line needs no newline.
 { head -c 20000000 /dev/zero | tr '\0' x; printf '\nquit'; } | "$PROGRAM" --seed 1 > out
 grep -q 'No office answers to that' out
