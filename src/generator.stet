@@ -79,6 +79,24 @@ pub fn generate(seed: Int, level: Level) -> Puzzle {
 // Returns the seed's petition, on the level's own wax unless `stamps` is given. It returns none if
 // the petition can't be won on that wax.
 pub fn deal(seed: Int, level: Level, stamps: Stamps?) -> Puzzle? {
+  spec own = generate(seed, level)
+  claim never panics
+  claim if stamps is none { result == own }
+  claim if stamps is some(count) and result is some(puzzle) {
+    puzzle.offices == own.offices
+      and puzzle.start.spaces == own.start.spaces
+      and puzzle.start.thickness == count
+      and puzzle.start.stamps_left == count
+      and not puzzle.start.is_remelted
+  }
+
+  // Nobody is denied a petition that they could have won.
+  claim every route: [Move] {
+    if stamps is some(count) and routes.wins(own.offices, own.start.with_thickness(count), route) {
+      result is not none
+    }
+  }
+
   usual = generate(seed, level)
   if stamps is some(count) { usual.on_wax(count) } else { usual }
 }

@@ -49,6 +49,12 @@ fn main() -> u8 {
 // Returns a seed and its petition. Fails if the wax is too thin for the petition that was asked
 // for, or for all that the game could pick.
 fn choose_petition(options: Options) -> (Int, Puzzle) {
+  claim if succeeds {
+    generator.deal(result.0, options.level, options.stamps) == result.1
+  }
+
+  claim if options.stamps is none { succeeds }
+
   level = options.level
   if options.stamps is some(count) and count < level.min_stamps() {
     fail cli.invalid(

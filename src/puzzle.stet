@@ -27,5 +27,13 @@ pub fn Puzzle.verified(offices: Bureaucracy, start: Wax) -> Puzzle? {
 
 // Returns the same petition on wax that takes this many stamps, or none if it can't be won there.
 pub fn Puzzle.on_wax(self, stamps: Size) -> Puzzle? {
+  claim if result is some(puzzle) {
+    puzzle.offices == @offices and puzzle.start == @start.with_thickness(stamps)
+  } else {
+    every route: [Move] {
+      not routes.wins(@offices, @start.with_thickness(stamps), route)
+    }
+  }
+
   Puzzle.verified(@offices, @start.with_thickness(stamps))
 }
