@@ -97,6 +97,25 @@ pub fn deal(seed: Int, level: Level, stamps: Stamps?) -> Puzzle? {
     }
   }
 
+  // Wax that's at least as thick as the level's own is never refused.
+  claim if stamps is some(count) and count >= own.start.thickness { result is not none } by {
+    if stamps is some(count) {
+      routes.thicker_wax_will_do(
+        own.offices,
+        own.start,
+        own.start.with_thickness(count),
+        own.solution,
+      )
+    }
+  }
+
+  claim if stamps is some(count) and count < level.min_stamps() { result is none } by {
+    if result is some(puzzle) {
+      routes.thicker_wax_will_do(own.offices, puzzle.start, own.start, puzzle.solution)
+      routes.wax_runs_out(own.offices, puzzle.start, puzzle.solution)
+    }
+  }
+
   usual = generate(seed, level)
   if stamps is some(count) { usual.on_wax(count) } else { usual }
 }

@@ -54,6 +54,17 @@ fn choose_petition(options: Options) -> (Int, Puzzle) {
   }
 
   claim if options.stamps is none { succeeds }
+  claim if options.seed is some(asked) {
+    if succeeds {
+      result.0 == asked
+    } else {
+      generator.deal(asked, options.level, options.stamps) is none
+    }
+  }
+
+  claim if options.seed is none {
+    fails == (options.stamps is some(count) and count < options.level.min_stamps())
+  }
 
   level = options.level
   if options.stamps is some(count) and count < level.min_stamps() {

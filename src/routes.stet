@@ -65,6 +65,23 @@ pub proof fn wax_runs_out(offices: Bureaucracy, start: Wax, route: [Move]) {
   if not route.is_empty() { wax_runs_out(offices, start, route[..route.size - 1]) }
 }
 
+// A route that's open on thin wax is open on thicker wax too, and leaves the same marks.
+pub proof fn thicker_wax_will_do(offices: Bureaucracy, thin: Wax, thick: Wax, route: [Move]) {
+  require thin.spaces == thick.spaces and thin.is_remelted == thick.is_remelted
+  require thin.thickness <= thick.thickness and thin.stamps_left <= thick.stamps_left
+  claim if outcome(offices, thin, route) is some(thin_end) {
+    outcome(offices, thick, route) is some(thick_end)
+      and thin_end.spaces == thick_end.spaces
+      and thin_end.is_remelted == thick_end.is_remelted
+      and thin_end.thickness <= thick_end.thickness
+      and thin_end.stamps_left <= thick_end.stamps_left
+  }
+
+  if not route.is_empty() {
+    thicker_wax_will_do(offices, thin, thick, route[..route.size - 1])
+  }
+}
+
 // Only a visit puts a mark on the wax, so a thumbprint that's gone never comes back.
 pub proof fn marks_come_from_visits(offices: Bureaucracy, start: Wax, route: [Move], mark: Mark) {
   claim if outcome(offices, start, route) is some(end)
