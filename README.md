@@ -8,6 +8,7 @@ that leaves a seal which the Permit Office accepts.
     stet build
     tmp/main                          # a random petition
     tmp/main --level easy --seed 7    # the same petition every time
+    tmp/main --seed 1 --stamps 4      # petition 1, on thinner wax
 
 Part of the directory for `tmp/main --seed 1`, and what typing `g` does there:
 
@@ -62,6 +63,12 @@ When you make the plan's first move, it's struck off. `undo` and `restart` put i
 | `normal` (the default) | 6 | 8 to 10, with the remelt | 3 |
 | `hard` | 7 | 12 to 15, with the remelt | 4 |
 
+`--stamps N`, from 3 to 12, gives you the same ministries, Permit Office and thumbprint on wax that
+takes N stamps. The hints and the fewest moves go by that wax, so thicker wax may open a shorter way
+than the table gives, even one with no remelt. If the petition can't be won on wax that thin, the
+game says so and doesn't deal it. Without `--seed`, it picks one that can be won. No normal petition
+can be won on fewer than 4 stamps, and no hard one on fewer than 6.
+
 ## What's proved
 
 **The rules**
@@ -79,13 +86,18 @@ When you make the plan's first move, it's struck off. `undo` and `restart` put i
 
 **The petitions**
 
-- The petition that you play is the one that's dealt for your `--level` and `--seed`.
-- Every petition can be won, and not in fewer moves than its recorded best. It has the number of
-  stamps and the fewest moves that the table above gives for its level. A normal or hard one can't
-  be won without the remelt.
+- The petition that you play is the one that's dealt for your `--level`, `--seed` and `--stamps`.
+- Every petition can be won on the wax that you're dealt, and not in fewer moves than its recorded
+  best.
+- Without `--stamps`, it has the number of stamps and the fewest moves that the table above gives
+  for its level, and a normal or hard one can't be won without the remelt.
+- With `--stamps N`, it has the same offices and thumbprint, and its wax takes exactly N stamps when
+  it's fresh or remelted.
+- Wax is refused only if no route wins your petition on it, or, without `--seed`, any petition of
+  the level. Wax that's at least as thick as the level's own is never refused.
 - The Permit Office lists as many demands as that table gives, and one refusal.
-- Each ministry can be reached by some order of visits. It lists one or two demands, one or two
-  refusals, and two or three spaces.
+- On the level's own wax, each ministry can be reached by some order of visits. It lists one or two
+  demands, one or two refusals, and two or three spaces.
 
 **The hints**
 
@@ -145,6 +157,7 @@ Those two steps are only tested, and so is that nothing more is listed than shou
 
 - Reading the options, and which command a typed line stands for. The proofs start from the result.
 - That each reply is printed, and the exit codes.
+- The opening's second line, and that the options on the last line bring back the same game.
 - The words for an approval, a remelt, a hint and the score, and how far back each hint reaches. The
   tests win games by following the printed hints.
 - That hints ignore the plan, and the replies to an empty plan and to a wrong word in one.
@@ -153,6 +166,8 @@ Those two steps are only tested, and so is that nothing more is listed than shou
 - That an office lists no mark or space twice.
 - That the generator finds a petition at all. It draws until it does, which took under half a second
   for each of 10,000 hard seeds.
+- That the game finds a seed that can be won on thin wax. It picks until it does. Of 500 seeds, at
+  least three in ten could be won on the thinnest wax that each level allows.
 
 Random games are also compared, move by move, with a plain model of the rules in src/model.tests. In
 some of them, src/screen.tests reads the printed directory, seal, refusals and hints back as a
