@@ -87,15 +87,16 @@ can be won on fewer than 4 stamps, and no hard one on fewer than 6.
 **The petitions**
 
 - The petition that you play is the one that's dealt for your `--level`, `--seed` and `--stamps`.
-- Every petition can be won on the wax that you're dealt, and not in fewer moves than its recorded
-  best.
-- Without `--stamps`, it has the number of stamps and the fewest moves that the table above gives
-  for its level, and a normal or hard one can't be won without the remelt.
-- With `--stamps N`, it has the same offices and thumbprint, and its wax takes exactly N stamps when
-  it's fresh or remelted.
-- Wax is refused only if no route wins your petition on it, or, without `--seed`, any petition of
-  the level. Wax that's at least as thick as the level's own is never refused.
-- The Permit Office lists as many demands as that table gives, and one refusal.
+- Every petition can be won on the wax that you're dealt, and the game knows the fewest moves that
+  win it. That the score prints this number is only tested.
+- Without `--stamps`, a petition has the stamps and the fewest moves that the table above gives for
+  its level, and a normal or hard one can't be won without the remelt.
+- `--stamps N` leaves the offices and the thumbprint as they are. The wax takes exactly N stamps
+  when it's fresh or remelted.
+- A `--stamps` from 3 to 12 is refused only if your petition can't be won on that wax. Without
+  `--seed`, it's refused only if no petition of the level can. Wax that's at least as thick as the
+  level's own is never refused.
+- The Permit Office lists as many demands as the table gives, and one refusal.
 - On the level's own wax, each ministry can be reached by some order of visits. It lists one or two
   demands, one or two refusals, and two or three spaces.
 
@@ -103,9 +104,9 @@ can be won on fewer than 4 stamps, and no hard one on fewer than 6.
 
 - The route behind a hint wins from where you stand, and no shorter one does.
 - The reason found for each move is true. If you left that move out, you'd get as far as the office
-  that it names, and be refused for that reason. And the move presses the mark that's demanded, or
-  covers or wipes at least one space of the mark that's refused, or is the remelt that thin wax
-  needs.
+  that it names, and be refused for that reason.
+- The move does what its reason says. It presses the mark that's demanded, removes at least part of
+  the mark that's refused, or remelts wax that would be too thin.
 - You're found to be stuck only if no route wins. The point that you're sent back to is the latest
   one from which a route does.
 
@@ -122,16 +123,17 @@ and in what words, is only tested.
   move is struck off exactly when it's the plan's first. `undo` puts it back at the front unless the
   plan has been replaced, and `restart` puts all such moves back in order. Nothing else changes the
   plan.
-- A survey has a row for every ministry, the remelt and the permit, each tried on your wax, or on
-  the wax where the plan ends or is first refused. A plan, a `go` and a route have a row for each
-  move, tried on the wax that the moves before it leave. A plan ends with the permit's row, and
-  says `not reached` for all that follows a refusal.
+- `survey` has a row for every ministry, the remelt and the permit, each tried on your wax.
+  `survey plan` tries them on the wax where the plan ends or is first refused.
+- `plan`, `go` and `route` show a row for each move, tried on the wax that the moves before it
+  leave. A plan ends with the permit's row, and says `not reached` for all that follows a refusal.
 - The row for an accepted move has the wax and the stamps that making it would leave, and just the
   marks that it would obliterate. The row for a refusal has every unmet requirement, and its reasons
   name no other mark.
 
-The order of the rows and of a refusal's parts is only tested. So are the headings, the names and
-the padding, and that there's no extra row, or extra part such as a stray `too thin`.
+The top row, which shows the wax that the others start from, is only tested. So are the order of the
+rows and of a refusal's parts, the headings, the names and the padding, and that there's no extra
+row, or extra part such as a stray `too thin`.
 
 **The screen**
 
@@ -144,22 +146,23 @@ the padding, and that there's no extra row, or extra part such as a stray `too t
 - A refusal has a sentence for each reason. It names the mark, and for an unwanted mark, every space
   of the present wax that shows it.
 
-The proof stops where a row is padded into columns, and where a sentence is wrapped into lines.
-Those two steps are only tested, and so is that nothing more is listed than should be.
+The proof stops before the directory's rows are laid out and sentences are wrapped into lines. So
+it's only tested that each mark is really printed, under the right heading, and that nothing more is
+listed than should be.
 
 **Crashes**
 
-- Dealing a petition, writing the opening and answering a line never panic, except that the count of
-  hints would overflow at 2^63. This leaves out running out of memory, and the reading and printing
-  in src/main.stet, whose guards are checked as the game runs.
+- Dealing a petition, writing the opening and answering a line never crash, unless memory runs out
+  or you ask for 2^63 hints. The proof leaves out reading the options and your input, picking a
+  seed, and printing.
 
 ## What's only tested
 
 - Reading the options, and which command a typed line stands for. The proofs start from the result.
 - That each reply is printed, and the exit codes.
 - The opening's second line, and that the options on the last line bring back the same game.
-- The words for an approval, a remelt, a hint and the score, and how far back each hint reaches. The
-  tests win games by following the printed hints.
+- The words and numbers in an approval, a remelt, a hint and the score, and how far back each hint
+  reaches. The tests win games by following the printed hints.
 - That hints ignore the plan, and the replies to an empty plan and to a wrong word in one.
 - That the help lists each command, and the spaces that a remelt spares. The rest of its words are
   only compared with a copy.
