@@ -1,9 +1,12 @@
+import random
 import ./bureaucracy { Bureaucracy }
 import ./generator { Level, Stamps }
 import ./model { Model }
+import ./pencil_model { Player, every_move, name_of }
 import ./puzzle { Puzzle }
 import ./samples { small_puzzle, small_wax }
 import ./screen { Purpose, Step }
+import ./session { Session }
 
 fn Porter.ask(edit self, game: Game, times: Int) -> Text {
   for _ in 1..times { _ = @hint(game) }
@@ -151,4 +154,59 @@ test "all that the porter says comes true on any wax that's dealt" (
 ) {
   puzzle = generator.deal(seed, each(Level.easy, Level.normal), stamps) else return
   expect_true_hints(puzzle, false_start)
+}
+
+// A hint that listed moves, and the wax that the player had when they asked for it.
+data Heard { wax: Model, ending: List<Move>, untold: Int }
+
+// Plays at random, with many hints, detours, undos and restarts, and reads back the hints.
+fn hints_heard(puzzle: Puzzle, seed: Int) -> List<Heard> {
+  var rng = random.new(seed), session = Session(puzzle), heard = List<Heard>()
+  var player = Player { offices: puzzle.offices, fresh: Model(puzzle.start) }
+  for _ in 0..60 {
+    match rng.below(12) {
+      0 => {
+        while not player.made.is_empty() { player.undo() }
+        _ = session.respond("restart")
+      }
+      1..=2 => {
+        player.undo()
+        _ = session.respond("undo")
+      }
+      3..=6 => {
+        accepted = every_move.filter(move => player.wax().moved(player.offices, move) is not none)
+        move = rng.choice(accepted) else continue
+        player.play(move)
+        _ = session.respond(name_of(move))
+      }
+      else => {
+        reply = session.respond("hint")
+        if not reply.contains("Last of all") { continue }
+        hint = screen.read_hint(reply)
+        ending = hint.steps.map(step => step.move)
+        heard.push(Heard { wax: player.wax(), ending, untold: hint.untold })
+      }
+    }
+  }
+
+  heard
+}
+
+fn expect_progress(puzzle: Puzzle, seed: Int) {
+  var told = List<List<Move>>()
+  for hint in hints_heard(puzzle, seed) {
+    // The hint tells a new ending, or else the whole route.
+    expect hint.untold == 0 or not told.any(earlier => earlier.ends_with(hint.ending))
+    told.push(hint.ending)
+  }
+}
+
+test "each hint takes the player further, in any game" (seed: Int, level: Level, stamps: Stamps?) {
+  expect_progress(generator.deal(seed, level, stamps) else return, seed)
+}
+
+// A quick run draws only a few games for the test above, so these are always played too.
+test "each hint takes the player further, on the first petitions" {
+  seed = each(1..=20)
+  expect_progress(generator.generate(seed, each(Level.easy, Level.normal)), seed)
 }
