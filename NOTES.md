@@ -23,12 +23,15 @@
 10. `go` leaves me exactly where typing its moves would, or exactly where I was.
 11. With `--stamps N`, fresh or remelted wax takes exactly N stamps.
 12. The options on the last line bring back the very game that I played.
-13. Without `--stamps`, every game is exactly as it was before that option was added.
+13. Without `--stamps`, every game is exactly as it was before that option was added, except for
+    which moves a hint lists.
+14. A hint that lists moves tells me an ending that I haven't been told before, unless it gives the
+    whole route.
 
 ## Other rules
 - A visit or a remelt is one move. Refusals, moves that were undone and presenting the petition
   don't count toward the score.
-- Undo and restart don't reset the count of hints, or how far back they've reached.
+- Undo and restart don't reset the count of hints.
 - Undoing the remelt brings back the worn wax and the remelt together.
 - A ministry may be visited any number of times. A stamp wears the wax even if it changes no space.
 - The thumbprint can't be pressed again once it's gone.
@@ -41,8 +44,10 @@
   wax that's too thin for the whole level: 3 stamps on normal, and 3 to 5 on hard.
 - The opening's second line and the last line give the stamps whenever `--stamps` is given, even if
   it's the level's own number.
-- Hints follow a shortest route. If a move changes how that route ends, they resume from the part
-  that's still the same. They ignore the plan.
+- An ending has been told if any earlier hint ended with those moves, in that order. Nothing makes
+  the porter forget one, not even `restart`.
+- Hints follow a shortest route, and ignore the plan. Each gives the route's longest ending that has
+  been told and the move before it, or the whole route if there's no move before it.
 - A hint says that a move will "blot out" a mark only if no space shows it afterward. Otherwise it
   says "blot out part of".
 - Commands ignore case. The start of a ministry's name will do, and `visit` may come before it.

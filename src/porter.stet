@@ -7,7 +7,7 @@ import ./routes
 import ./wax { Wax }
 
 pub type Porter {
-  told: List<Move> = [],  // the end of a route, as far back as the porter has given it away
+  told: List<List<Move>> = [],  // the moves that each hint listed, with the most recent last
   pub readonly hints_given: Int = 0,
 }
 
@@ -28,12 +28,18 @@ pub fn Porter.hint(edit self, game: Game) -> Text {
       }
 
       // What was told before still stands, as far as this route ends in the same way.
-      known = shared_ending(@told, route)
+      known = @told.map(moves => shared_ending(moves, route)).max() else 0
       count = min(known + 1, route.size)
-      if count > known { @told = route.last_items(count) }
+      @remember(route.last_items(count))
       explain_ending(game, route, count)
     }
   }
+}
+
+// A hint that's repeated moves to the end, so asking for it again and again takes no more memory.
+fn Porter.remember(edit self, moves: [Move]) {
+  @told.retain(earlier => earlier != moves)
+  @told.push(moves)
 }
 
 fn shared_ending(first: [Move], second: [Move]) -> Int {

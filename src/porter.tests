@@ -52,13 +52,19 @@ test "hints carry on from where they were, after a move or an undo" {
 }
 
 test "hints start again when the route has a different ending" {
-  var porter = Porter { told: [:visit(:delays), :visit(:customs)] }
+  var porter = Porter { told: [[:visit(:delays), :visit(:customs)]] }
   expect porter.hint(game_after([])).contains("leaves 4 earlier moves")
 }
 
 test "hints resume from the part of the ending that's still the same" {
-  var porter = Porter { told: [:visit(:ink), :visit(:customs), :visit(:delays)] }
+  var porter = Porter { told: [[:visit(:ink), :visit(:customs), :visit(:delays)]] }
   expect porter.hint(game_after([])).contains("leaves 3 earlier moves")
+}
+
+test "a hint that's repeated is kept only once" {
+  var porter = Porter()
+  _ = porter.ask(game_after([]), 20)
+  expect porter.told.map(moves => moves.size) == [1, 2, 3, 4, 5]
 }
 
 test "a stuck player is told how far to go back" {
