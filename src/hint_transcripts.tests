@@ -31,3 +31,31 @@ test "after a detour is undone, the hints carry on from where they were" {
     "That leaves 2 earlier moves for you to find."
     """
 }
+
+test "a player who follows the hints keeps the moves that they were given" {
+  var session = Session(generator.generate(5, :normal))
+  expect hint(edit session) == "? ? ? ? ? ? ? ? f"
+  expect hint(edit session) == "? ? ? ? ? ? ? g f"
+  expect hint(edit session) == "? ? ? ? ? ? r g f"
+  expect hint(edit session) == "? ? ? ? ? a r g f"
+  expect hint(edit session) == "? ? ? ? i a r g f"
+  expect hint(edit session) == "? ? ? h i a r g f"
+  expect hint(edit session) == "? ? b h i a r g f"
+  _ = session.respond("h")
+  expect hint(edit session) == "d b h i a r g f"
+  _ = session.respond("d")
+  expect hint(edit session) == "b h i a r g f"
+  _ = session.respond("plan b h i a r g f")
+  _ = session.respond("go")
+  expect session.respond("permit") == """
+    The Registrar of Permits holds your seal up to the window.
+      "I can find nothing wrong with it. How irregular."
+
+      +===============================================+
+      |          P E R M I T   G R A N T E D          |
+      |   The bearer may now apply for a petition.    |
+      +===============================================+
+
+    You took 9 moves and 9 hints. It can't be done in fewer.
+    """
+}
