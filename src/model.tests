@@ -56,3 +56,24 @@ pub fn Model.can_win_within(self, offices: Bureaucracy, moves: Int) -> Bool {
       @moved(offices, move) is some(next) and next.can_win_within(offices, moves - 1)
     })
 }
+
+// All that decides which moves can follow.
+fn Model.position(self) -> (List<Mark?>, Int, Int) {
+  (@piles.map(pile => pile.last()), @stamps, @remelts)
+}
+
+// Returns every shortest route that wins. It tries all routes of one length and then of the next,
+// and drops only those that come to where a shorter one has been.
+pub fn Model.shortest_wins(self, offices: Bureaucracy) -> List<List<Move>> {
+  moves = Ministry.all.map(ministry => Move.visit(ministry)) + [Move.remelt]
+  var walks: List<(List<Move>, Model)> = [([], self)], seen = Set<(List<Mark?>, Int, Int)>()
+  loop {
+    won = walks.filter(((_, end)) => end.satisfies(offices.permit_office))
+    if walks.is_empty() or not won.is_empty() { return won.map(((route, _)) => route) }
+    for (_, end) in walks { seen.add(end.position()) }
+    walks = walks.flat_map(((route, end)) => moves.filter_map(move => {
+      next = try end.moved(offices, move)
+      if seen.has(next.position()) { none } else { some((route + [move], next)) }
+    }))
+  }
+}

@@ -203,6 +203,15 @@ fn expect_progress(puzzle: Puzzle, seed: Int) {
   for hint in hints_heard(puzzle, seed) {
     // The hint tells a new ending, or else the whole route.
     expect hint.untold == 0 or not told.any(earlier => earlier.ends_with(hint.ending))
+
+    // It follows a shortest route, and goes past every told ending that finishes any of them.
+    shortest = hint.wax.shortest_wins(puzzle.offices)
+    expect shortest.any(route => route[hint.untold..] == hint.ending)
+    for route in shortest {
+      ending = route.last_items(hint.ending.size)
+      expect hint.untold == 0 or not told.any(earlier => earlier.ends_with(ending))
+    }
+
     told.push(hint.ending)
   }
 }
