@@ -12,8 +12,8 @@
 3. Every refusal names a requirement that is actually unmet, and costs me nothing.
 4. Every stamp wears the wax, worn-out wax takes no stamp, and I can remelt it only once.
 5. Every petition that I'm dealt can be won.
-6. A hint never misleads me. It works backward from the permit along a route that wins from where I
-   stand, and says that I'm stuck only if I am.
+6. A hint never misleads me. It works backward from the permit along a shortest route that wins from
+   where I stand, each of its reasons is true, and it says that I'm stuck only if I am.
 7. I can plan from what's printed. The directory leaves out nothing that an office demands or
    refuses, and the seal and each refusal describe the wax as it is now.
 8. A row never misleads me: making those moves does exactly what it shows, and a refusal lists every
@@ -27,6 +27,8 @@
     which moves a hint lists.
 14. A hint that lists moves tells me an ending that I haven't been told before, unless it gives the
     whole route.
+15. If an ending that I've been told finishes a shortest route from my wax, the next hint gives more
+    moves than that ending has, or the whole route.
 
 ## Other rules
 - A visit or a remelt is one move. Refusals, moves that were undone and presenting the petition
@@ -46,8 +48,12 @@
   it's the level's own number.
 - An ending has been told if any earlier hint ended with those moves, in that order. Nothing makes
   the porter forget one, not even `restart`.
-- Hints follow a shortest route, and ignore the plan. Each gives the route's longest ending that has
-  been told and the move before it, or the whole route if there's no move before it.
+- Of the shortest routes that win from my wax, a hint follows the one that finishes with the longest
+  ending that has been told. It gives that ending and the move before it, or the whole route if
+  there's no move before it. It ignores the plan.
+- If routes tie, a hint follows the one whose ending was told most recently, even by a hint that only
+  repeated it. If they still tie, or none has a told ending, it follows the first in alphabetical
+  order, comparing from my next move, with the remelt after Ink.
 - A hint says that a move will "blot out" a mark only if no space shows it afterward. Otherwise it
   says "blot out part of".
 - Commands ignore case. The start of a ministry's name will do, and `visit` may come before it.

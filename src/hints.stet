@@ -6,7 +6,10 @@ import ./game { Game }
 import ./routes { is_shortest_win, outcome, wins }
 import ./wax { Wax, space_count }
 
-pub type Advice = follow(List<Move>) | take_back(moves: Int)
+// The player has already been told the last `known` moves of the route.
+pub data Way { route: List<Move>, known: Size }
+
+pub type Advice = follow(Way) | take_back(moves: Int)
 
 pub type Office = ministry(Ministry) | permit_office
 
@@ -17,10 +20,30 @@ spec fn is_hopeless(offices: Bureaucracy, wax: Wax) -> Bool {
   every route: [Move] { not wins(offices, wax, route) }
 }
 
-pub fn advise(game: Game) -> Advice {
+// Of the shortest routes, returns the one that finishes with the longest ending that has been told.
+// Returns none if the permit is out of reach.
+fn best_known_way(offices: Bureaucracy, start: Wax, told: [List<Move>]) -> Way? {
+  reachable = routes.explore(offices, start)
+  var best = Way { route: try routes.nearest_approved(reachable, offices.permit_office), known: 0 }
+  fewest = best.route.size
+
+  // An older hint has to do better than the later ones, so a tie goes to the most recent.
+  for _, moves in reverse told {
+    while best.known < min(moves.size, fewest) {
+      ending = moves.last_items(best.known + 1)
+      route = routes.win_ending_with(offices, reachable, fewest, ending) else break
+      best = Way { route, known: ending.size }
+    }
+  }
+
+  best
+}
+
+// `told` has the moves that each earlier hint listed, with the most recent last.
+pub fn advise(game: Game, told: [List<Move>]) -> Advice {
   spec offices = game.puzzle.offices
   claim never panics
-  claim if result is :follow(route) { is_shortest_win(offices, game.wax, route) }
+  claim if result is :follow(way) { is_shortest_win(offices, game.wax, way.route) }
   claim if result is :take_back(count) {
     is_hopeless(offices, game.wax)
       and 1 <= count <= game.earlier.size
@@ -34,7 +57,7 @@ pub fn advise(game: Game) -> Advice {
     }
   }
 
-  if routes.solve(game.puzzle.offices, game.wax) is some(route) { return :follow(route) }
+  if best_known_way(game.puzzle.offices, game.wax, told) is some(way) { return :follow(way) }
   for at, wax in reverse game.earlier {
     if routes.solve(game.puzzle.offices, wax) is not none {
       return :take_back(game.earlier.size - at)

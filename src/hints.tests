@@ -17,10 +17,10 @@ test "each move is explained by the first office that would object without it" {
 test "a stuck player is sent back to the last point from which the permit was in reach" {
   var game = Game(small_puzzle())
   for move in [Move.visit(:agriculture), :visit(:bridges), :visit(:delays)] { _ = game.play(move) }
-  expect advise(game) == :take_back(1)
+  expect advise(game, []) == :take_back(1)
 
   _ = game.play(:remelt)
-  expect advise(game) == :take_back(2)
+  expect advise(game, []) == :take_back(2)
 }
 
 fn expect_true_reasons(offices: Bureaucracy, start: Wax, route: [Move]) {
@@ -58,8 +58,8 @@ test "wherever a player wanders, the advice is sound and its reasons are true" (
   var game = Game(generator.generate(seed, :normal))
   offices = game.puzzle.offices
   for move in moves {
-    match advise(game) {
-      :follow(route) => {
+    match advise(game, []) {
+      :follow(Way { route, .. }) => {
         expect Model(game.wax).is_won_by(offices, route)
         expect_true_reasons(offices, game.wax, route)
       }
@@ -70,7 +70,7 @@ test "wherever a player wanders, the advice is sound and its reasons are true" (
 
         for left in reverse 0..count {
           _ = game.undo()
-          expect (advise(game) is :follow(_)) == (left == 0)
+          expect (advise(game, []) is :follow(_)) == (left == 0)
         }
       }
     }

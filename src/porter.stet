@@ -1,7 +1,7 @@
 // The porter gives the hints. Each one reaches a move further back from the permit.
 import ./bureaucracy { Move }
 import ./game { Game }
-import ./hints { Reason }
+import ./hints { Reason, Way }
 import ./prose
 import ./routes
 import ./wax { Wax }
@@ -18,17 +18,15 @@ fn lose_count() -> never { panic("the count of hints fits in an Int") }
 
 pub fn Porter.hint(edit self, game: Game) -> Text {
   @hints_given = @hints_given.checked_add(1) else lose_count()
-  match hints.advise(game) {
+  match hints.advise(game, @told) {
     :take_back(count) => prose.paragraph(
       "The porter shakes his head. \"No order of visits leads from that wax to the permit. Undo {count.with_noun("move", "moves")}, and there's still a way.\""
     )
-    :follow(route) => {
+    :follow(Way { route, known }) => {
       if route.is_empty() {
         return "The porter nods. \"That will do. Take it to the Permit Office.\""
       }
 
-      // What was told before still stands, as far as this route ends in the same way.
-      known = @told.map(moves => shared_ending(moves, route)).max() else 0
       count = min(known + 1, route.size)
       @remember(route.last_items(count))
       explain_ending(game, route, count)
@@ -40,21 +38,6 @@ pub fn Porter.hint(edit self, game: Game) -> Text {
 fn Porter.remember(edit self, moves: [Move]) {
   @told.retain(earlier => earlier != moves)
   @told.push(moves)
-}
-
-fn shared_ending(first: [Move], second: [Move]) -> Int {
-  claim 0 <= result <= min(first.size, second.size)
-  claim first.last_items(result) == second.last_items(result)
-  claim result == min(first.size, second.size)
-    or first[first.size - 1 - result] != second[second.size - 1 - result]
-
-  var count = 0
-  while count < min(first.size, second.size)
-      and first[first.size - 1 - count] == second[second.size - 1 - count] {
-    count += 1
-  }
-
-  count
 }
 
 fn explain_ending(game: Game, route: [Move], count: Int) -> Text {

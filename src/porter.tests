@@ -115,7 +115,7 @@ fn is_needed(step: Step, later: [Step], offices: Bureaucracy, before: Model) -> 
 fn expect_true_hints(puzzle: Puzzle, false_start: [Move]) {
   var game = Game(puzzle), porter = Porter()
   for move in false_start { _ = game.play(move) }
-  while hints.advise(game) is :take_back(_) { _ = game.undo() }
+  while hints.advise(game, []) is :take_back(_) { _ = game.undo() }
   offices = game.puzzle.offices
   var model = Model(game.wax)
   if model.satisfies(offices.permit_office) {

@@ -181,3 +181,22 @@ pub fn solve(offices: Bureaucracy, start: Wax) -> List<Move>? {
 
   nearest_approved(explore(offices, start), offices.permit_office)
 }
+
+// Returns the first route of `length` moves that wins and finishes with `ending`. `explore` tries
+// the moves in order, so that's the first in alphabetical order, with the remelt after Ink.
+pub fn win_ending_with(
+  offices: Bureaucracy,
+  reachable: Map<Wax, List<Move>>,
+  length: Size,
+  ending: [Move],
+) -> List<Move>? {
+  for wax, route in reachable {
+    if route.size + ending.size == length
+        and trail(offices, wax, ending).get(ending.size) is some(end)
+        and offices.permit_office.approves(end) {
+      return route + ending
+    }
+  }
+
+  none
+}
