@@ -19,6 +19,12 @@ fn game_after(moves: [Move]) -> Game {
   game
 }
 
+fn moves_of(initials: Str) -> List<Move> {
+  initials.bytes.flat_map(
+    initial => every_move.filter(move => name_of(move)[0].lower_ascii() == initial)
+  )
+}
+
 test "the first hint gives away only the last move" {
   var porter = Porter()
   expect porter.hint(game_after([])) == """
@@ -59,6 +65,20 @@ test "hints start again when the route has a different ending" {
 test "hints resume from the part of the ending that's still the same" {
   var porter = Porter { told: [[:visit(:ink), :visit(:customs), :visit(:delays)]] }
   expect porter.hint(game_after([])).contains("leaves 3 earlier moves")
+}
+
+test "a tie goes to the ending that was told most recently, and then by the alphabet" {
+  // `d h b`, `h b d` and `h d b` all lead to `h i a r g f`, and win in the fewest moves.
+  (told, next) = each(
+    ("bhiargf dhiargf", "bdhiargf"),
+    ("dhiargf bhiargf", "hbhiargf"),
+    ("bhiargf dhiargf bhiargf", "hbhiargf"),
+    ("bhiargf dhiargf hiargf e", "bdhiargf"),
+  )
+  var porter = Porter()
+  for initials in told.words() { porter.remember(moves_of(initials)) }
+  hint = screen.read_hint(porter.hint(Game(generator.generate(5, :normal))))
+  expect hint.steps.map(step => step.move) == moves_of(next)
 }
 
 test "a hint that's repeated is kept only once" {
@@ -198,25 +218,41 @@ fn hints_heard(puzzle: Puzzle, seed: Int) -> List<Heard> {
   heard
 }
 
+// The owner's rule, slow and plain. `told` has every earlier hint, in order.
+fn model_hint(shortest: [List<Move>], told: [List<Move>]) -> List<Move> {
+  alphabetical = shortest.sorted_by(route => route.map(move => (move is :remelt, name_of(move))))
+  for size in reverse 1..=shortest[0].size {
+    for _, earlier in reverse told {
+      for route in alphabetical {
+        if earlier.ends_with(route.last_items(size)) { return route.last_items(size + 1) }
+      }
+    }
+  }
+
+  alphabetical[0].last_items(1)
+}
+
 fn expect_progress(puzzle: Puzzle, seed: Int) {
-  var told = List<List<Move>>()
+  var told = List<List<Move>>(), searched = Map<Model, List<List<Move>>>()
   for hint in hints_heard(puzzle, seed) {
     // The hint tells a new ending, or else the whole route.
     expect hint.untold == 0 or not told.any(earlier => earlier.ends_with(hint.ending))
 
     // It follows a shortest route, and goes past every told ending that finishes any of them.
-    shortest = hint.wax.shortest_wins(puzzle.offices)
+    shortest = searched.get_or_insert_by(hint.wax, () => hint.wax.shortest_wins(puzzle.offices))
     expect shortest.any(route => route[hint.untold..] == hint.ending)
     for route in shortest {
       ending = route.last_items(hint.ending.size)
       expect hint.untold == 0 or not told.any(earlier => earlier.ends_with(ending))
     }
 
+    expect hint.ending == model_hint(shortest, told)
     told.push(hint.ending)
   }
 }
 
 test "each hint takes the player further, in any game" (seed: Int, level: Level, stamps: Stamps?) {
+  set_time_limit(120s)
   expect_progress(generator.deal(seed, level, stamps) else return, seed)
 }
 
