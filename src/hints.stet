@@ -20,18 +20,48 @@ spec fn is_hopeless(offices: Bureaucracy, wax: Wax) -> Bool {
   every route: [Move] { not wins(offices, wax, route) }
 }
 
+pub spec fn was_told(ending: [Move], told: [List<Move>]) -> Bool {
+  any moves in told { moves.ends_with(ending) }
+}
+
+pub spec fn finishes_shortest_win(ending: [Move], offices: Bureaucracy, start: Wax) -> Bool {
+  any route: [Move] {
+    is_shortest_win(offices, start, route) and route.ends_with(ending)
+  }
+}
+
+spec fn is_best_known(way: Way, offices: Bureaucracy, start: Wax, told: [List<Move>]) -> Bool {
+  way.known <= way.route.size
+    and (way.known == 0 or was_told(way.route.last_items(way.known), told))
+    and every ending: [Move] {
+      if was_told(ending, told) and finishes_shortest_win(ending, offices, start) {
+        ending.size <= way.known
+      }
+    }
+}
+
 // Of the shortest routes, returns the one that finishes with the longest ending that has been told.
 // Returns none if the permit is out of reach.
 fn best_known_way(offices: Bureaucracy, start: Wax, told: [List<Move>]) -> Way? {
+  claim if result is none { is_hopeless(offices, start) }
+  claim if result is some(way) { is_shortest_win(offices, start, way.route) }
+  claim if result is some(way) { is_best_known(way, offices, start, told) }
+
   reachable = routes.explore(offices, start)
   var best = Way { route: try routes.nearest_approved(reachable, offices.permit_office), known: 0 }
   fewest = best.route.size
 
   // An older hint has to do better than the later ones, so a tie goes to the most recent.
-  for _, moves in reverse told {
+  for at, moves in reverse told {
+    invariant wins(offices, start, best.route) and best.route.size == fewest
+    invariant is_best_known(best, offices, start, told[at..])
+
     while best.known < min(moves.size, fewest) {
+      invariant wins(offices, start, best.route) and best.known <= best.route.size == fewest
+      invariant best.known == 0 or was_told(best.route.last_items(best.known), told[at..])
+
       ending = moves.last_items(best.known + 1)
-      route = routes.win_ending_with(offices, reachable, fewest, ending) else break
+      route = routes.win_ending_with(offices, start, reachable, fewest, ending) else break
       best = Way { route, known: ending.size }
     }
   }
@@ -44,6 +74,7 @@ pub fn advise(game: Game, told: [List<Move>]) -> Advice {
   spec offices = game.puzzle.offices
   claim never panics
   claim if result is :follow(way) { is_shortest_win(offices, game.wax, way.route) }
+  claim if result is :follow(way) { is_best_known(way, offices, game.wax, told) }
   claim if result is :take_back(count) {
     is_hopeless(offices, game.wax)
       and 1 <= count <= game.earlier.size

@@ -1,7 +1,7 @@
 // The porter gives the hints. Each one reaches a move further back from the permit.
 import ./bureaucracy { Move }
 import ./game { Game }
-import ./hints { Reason, Way }
+import ./hints { Reason, Way, finishes_shortest_win, was_told }
 import ./prose
 import ./routes
 import ./wax { Wax }
@@ -16,7 +16,31 @@ pub fn Porter.new() -> Porter { Porter {} }
 // This is the one panic that `Session.respond` allows. It takes 2^63 hints.
 fn lose_count() -> never { panic("the count of hints fits in an Int") }
 
+// These moves are a new ending, and longer than any told ending that finishes a shortest route.
+spec fn goes_further(given: [Move], game: Game, told: [List<Move>]) -> Bool {
+  not was_told(given, told) and every ending: [Move] {
+    if was_told(ending, told) and finishes_shortest_win(ending, game.puzzle.offices, game.wax) {
+      given.size > ending.size
+    }
+  }
+}
+
 pub fn Porter.hint(edit self, game: Game) -> Text {
+  // Nothing that has been told is forgotten.
+  claim every ending: [Move] {
+    if was_told(ending, old @told) { was_told(ending, @told) }
+  }
+
+  // He remembers the moves that he lists, and they take the player further.
+  claim if hints.advise(game, old @told) is :follow(way) and not way.route.is_empty() {
+    @told.last() is some(given)
+      and given == way.route.last_items(way.known + 1)
+      and result == explain_ending(game, way.route, given.size)
+      and (given == way.route or goes_further(given, game, old @told))
+  } else {
+    @told == old @told
+  }
+
   @hints_given = @hints_given.checked_add(1) else lose_count()
   match hints.advise(game, @told) {
     :take_back(count) => prose.paragraph(

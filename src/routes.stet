@@ -182,21 +182,56 @@ pub fn solve(offices: Bureaucracy, start: Wax) -> List<Move>? {
   nearest_approved(explore(offices, start), offices.permit_office)
 }
 
-// Returns the first route of `length` moves that wins and finishes with `ending`. `explore` tries
-// the moves in order, so that's the first in alphabetical order, with the remelt after Ink.
+// Returns the first route that wins within `limit` moves and finishes with `ending`. `explore`
+// tries the moves in order, so routes of one length come alphabetically, with the remelt after Ink.
 pub fn win_ending_with(
   offices: Bureaucracy,
+  start: Wax,
   reachable: Map<Wax, List<Move>>,
-  length: Size,
+  limit: Size,
   ending: [Move],
 ) -> List<Move>? {
+  proved require every wax, route in reachable { outcome(offices, start, route) == wax }
+  proved require every other: [Move] {
+    if outcome(offices, start, other) is some(end) {
+      reachable.has(end) and reachable[end].size <= other.size
+    }
+  }
+
+  claim if result is some(route) {
+    wins(offices, start, route) and route.size <= limit and route.ends_with(ending)
+  }
+
+  claim every other: [Move] {
+    if wins(offices, start, other) and other.size <= limit and other.ends_with(ending) {
+      result is not none
+    }
+  } by {
+    legs_join_up(offices, start, other, other.size - ending.size)
+  }
+
   for wax, route in reachable {
-    if route.size + ending.size == length
+    if route.size + ending.size <= limit
         and trail(offices, wax, ending).get(ending.size) is some(end)
         and offices.permit_office.approves(end) {
+      proof legs_join_up(offices, start, route + ending, route.size)
       return route + ending
     }
   }
 
   none
+}
+
+// The rest of a route depends only on the wax that its first `count` moves leave.
+proof fn legs_join_up(offices: Bureaucracy, start: Wax, route: [Move], count: Int) {
+  claim if 0 <= count <= route.size {
+    outcome(offices, start, route)
+      == if outcome(offices, start, route[..count]) is some(middle) {
+        outcome(offices, middle, route[count..])
+      } else {
+        none
+      }
+  }
+
+  if 0 <= count < route.size { legs_join_up(offices, start, route[..route.size - 1], count) }
 }
