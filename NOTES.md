@@ -1,9 +1,7 @@
 # Notes
 
 ## Open questions about the spec
-- What should `--stamps N` do when the petition can't be won on that wax, as with `--seed 1
-  --stamps 3`? The ticket allows any N from 3 to 12, but rule 5 says that every petition can be won.
-  Rule 5 is kept, so the game refuses to deal it. Would you rather play it, after a warning?
+None.
 
 ## Rules that must always hold
 1. A stamp replaces exactly the spaces it covers, and leaves the others as they were.
@@ -39,7 +37,8 @@
 - The thumbprint can't be pressed again once it's gone.
 - The permit has to be asked for, and the Permit Office accepts wax that's too thin for a stamp.
 - Every ministry demands one or two marks, refuses one or two, covers two or three spaces, and can
-  be reached by some order of visits on the level's own wax. Thinner wax may put one out of reach.
+  be reached by some order of visits on the level's own wax. Thinner wax may put one out of reach,
+  without saying so.
 - Wax on which the petition can't be won is a wrong option: nothing is printed but a message on
   standard error that names `--stamps`.
 - Without `--seed`, the game picks among the petitions that can be won on the wax. It refuses only
@@ -51,9 +50,9 @@
 - Of the shortest routes that win from my wax, a hint follows the one that finishes with the longest
   ending that has been told. It gives that ending and the move before it, or the whole route if
   there's no move before it. It ignores the plan.
-- If routes tie, a hint follows the one whose ending was told most recently, even by a hint that only
-  repeated it. If they still tie, or none has a told ending, it follows the first in alphabetical
-  order, comparing from my next move, with the remelt after Ink.
+- If routes tie, a hint follows the one whose ending was told most recently, even by a hint that
+  only repeated it. If they still tie, or none has a told ending, it follows the first in
+  alphabetical order, comparing from my next move, with the remelt after Ink.
 - A hint says that a move will "blot out" a mark only if no space shows it afterward. Otherwise it
   says "blot out part of".
 - Commands ignore case. The start of a ministry's name will do, and `visit` may come before it.
@@ -67,6 +66,7 @@
   front, unless `plan` has replaced the plan since. `restart` does what undoing every move would.
 - Only `plan` with moves after it replaces the plan, even if they're the same moves. `then` and
   `erase` never do, even when they start a plan or empty it.
+- `restart` and a new `plan` don't ask first.
 - Neither a line nor a plan has a limit on its length.
 - If its output can't be written, the game plays on, and reports the loss at the end.
 - The program ends with 0 on a win, on `quit` or at the end of its input, with 1 if it can't read
