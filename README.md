@@ -44,6 +44,10 @@ the wax, but a refusal costs nothing. Type one command on each line.
 | `route` | see the moves that you've made and not undone |
 | `look`, `help`, `quit` | see the directory, see the commands, or give up |
 
+The porter, who gives the hints, remembers every ending of a route that he has told you, even after
+`restart`. Of the shortest routes from your wax, he follows the one with the longest ending that you
+know, and adds the move before it.
+
 Pencil costs nothing. This is `plan g c a e` on the same petition:
 
     Your plan, in pencil:
@@ -103,6 +107,9 @@ can be won on fewer than 4 stamps, and no hard one on fewer than 6.
 **The hints**
 
 - The route behind a hint wins from where you stand, and no shorter one does.
+- No command makes the porter forget an ending that he has told.
+- The moves chosen for a hint are an ending that he hasn't told, and are more than any told ending
+  that finishes a shortest route from your wax, unless they're the whole route.
 - The reason found for each move is true. If you left that move out, you'd get as far as the office
   that it names, and be refused for that reason.
 - The move does what its reason says. It presses the mark that's demanded, removes at least part of
@@ -110,8 +117,9 @@ can be won on fewer than 4 stamps, and no hard one on fewer than 6.
 - You're found to be stuck only if no route wins. The point that you're sent back to is the latest
   one from which a route does.
 
-The proof stops at the route, the reasons and the number of moves to undo. That `hint` prints them,
-and in what words, is only tested.
+The proof stops at the route, the moves chosen from it, the reasons and the number of moves to undo.
+That `hint` prints them, and in what words, is only tested. So are which route he follows when
+several tie, and that he counts nothing as told that he didn't tell.
 
 **The pencil**
 
@@ -161,8 +169,8 @@ listed than should be.
 - Reading the options, and which command a typed line stands for. The proofs start from the result.
 - That each reply is printed, and the exit codes.
 - The opening's second line, and that the options on the last line bring back the same game.
-- The words and numbers in an approval, a remelt, a hint and the score, and how far back each hint
-  reaches. The tests win games by following the printed hints.
+- The words and numbers in an approval, a remelt, a hint and the score. The tests win games by
+  following the printed hints.
 - That hints ignore the plan, and the replies to an empty plan and to a wrong word in one.
 - That the help lists each command, and the spaces that a remelt spares. The rest of its words are
   only compared with a copy.
@@ -175,4 +183,6 @@ listed than should be.
 Random games are also compared, move by move, with a plain model of the rules in src/model.tests. In
 some of them, src/screen.tests reads the printed directory, seal, refusals and hints back as a
 player would, and they have to agree with the model exactly. Others mix play with the pencil
-commands, whose rows have to match those of src/pencil_model.tests letter for letter.
+commands, whose rows have to match those of src/pencil_model.tests letter for letter. Others mix
+hints with detours, undos and restarts, and each hint has to list just the moves that a model picks
+from all of the shortest routes.
