@@ -53,6 +53,96 @@ test "each level deals a petition of its own length, which can be won from what'
   })
 }
 
+test "a game is printed in full, from its title to the options that bring it back" with scenarios {
+  with_tool(() => {
+    result = run_command("--level hard --seed -3", input: "survey\nhint\nquit\n")
+    expect result.exit_code == 0 and result.stderr == ""
+    expect result.stdout == """
+      NINE MINISTRIES, ONE SEAL
+      Petition -3 (hard)
+
+      Your petition has one blob of wax, with six spaces. A clerk who sees every
+      mark that the ministry demands, and none that it refuses, presses its mark
+      over its own spaces, and whatever was there is gone. A mark counts as long as
+      any space shows it. Each stamp wears the wax, but a refusal costs nothing.
+
+        a to i    visit the ministry with that initial (its name or mark works too)
+        permit    present the petition at the Permit Office
+        remelt    once only: restore the wax, and wipe all spaces but 3 and 4
+        hint      ask the porter, who works backward from the permit a move at a time
+        undo      take back your last move
+        restart   take back all of them
+        survey    see what each office would do now (or after the plan: survey plan)
+        plan      show your plan, or pencil in a new one: plan g c remelt b
+        then      add moves to the end of the plan: then a e
+        erase     rub out the plan's last move
+        go        make all of the plan's moves, if none would be refused
+        route     show the moves that you've made
+        look      show the ministries and the wax again
+        help      show this list
+        quit      give up
+
+        Ministry     Mark    1 2 3 4 5 6   Demands        Refuses
+        Agriculture  Acorn   . A . A . .   Crown, Ibis    Dodo
+        Bridges      Bell    . B . B . .   Ibis           Eel
+        Customs      Crown   . . C C . C   Dodo           Acorn, Goose
+        Delays       Dodo    D . D . . .   Thumb          Goose
+        Etiquette    Eel     E . . . . E   Crown          Hound
+        Ferries      Fish    F F . . . .   Crown          Dodo
+        Grievances   Goose   . G . . G .   Crown, Fish    Acorn, Thumb
+        Heraldry     Hound   . . H . H .   Dodo           Goose
+        Ink          Ibis    I . . I . I   Thumb          Dodo, Eel
+        (your wax)           . . . . T T
+
+      The Permit Office demands the Bell, the Crown, the Eel and the Goose, and
+      refuses the Dodo.
+
+         .---1-------2-------3-------4-------5-------6---.
+        (        |       |       |       | Thumb | Thumb  )   7 of 7 stamps left
+         '----------------=== ribbon ====----------------'    remelt unused
+
+      Where to?
+
+      You peer in at every window:
+        (your wax)   . . . . T T   7 left
+        Agriculture  refused: needs Crown, Ibis
+        Bridges      refused: needs Ibis
+        Customs      refused: needs Dodo
+        Delays       D . D . T T   6 left
+        Etiquette    refused: needs Crown
+        Ferries      refused: needs Crown
+        Grievances   refused: needs Crown, Fish; has Thumb
+        Heraldry     refused: needs Dodo
+        Ink          I . . I T I   6 left
+        remelt       . . . . . .   7 left, obliterates Thumb
+        permit       refused: needs Bell, Crown, Eel, Goose
+
+      Where to?
+
+      The porter counts backward from the permit on his fingers.
+        Last of all: Grievances, for the Goose that the Permit Office demands.
+      "That leaves 11 earlier moves for you to find."
+
+      Where to?
+
+      You go home without a permit.
+
+      To play this petition again: --level hard --seed -3
+
+      """
+  })
+}
+
+// play_transcripts.tests has these replies in full.
+test "a line may be blank or end in CR LF, and none is read after quit" with scenarios {
+  loose = "visit Goose\r\n\n  CUST\t\nbell\nl\nu\n?\nthumb\nvisit bridges\nmelt\np\nq\nlook\n"
+  plain = "g\nx\nc\nb\nlook\nundo\nhelp\nx\nb\nremelt\npermit\nquit\n"
+  with_tool(() => {
+    result = run_command("--seed 1", input: loose)
+    expect result.exit_code == 0 and result == run_command("--seed 1", input: plain)
+  })
+}
+
 test "a wrong option is refused" with scenarios {
   with_tool(() => {
     result = run_command(each("--level brutal", "--seed x", "--seed 99999999999999999999", "extra"))
@@ -119,6 +209,7 @@ fn expect_stamps_refused(options: Str) {
 test "a petition isn't dealt on wax that's too thin to win on" with scenarios {
   options = each(
     "--seed 1 --stamps 3",
+    "--seed 3 --stamps 5",
     "--level hard --seed 0 --stamps 5",
     "--level easy --seed 1 --stamps 3",
   )

@@ -769,3 +769,91 @@ test "a hard petition is won by one plan" {
     You took 12 moves and 0 hints. It can't be done in fewer.
     """
 }
+
+test "a struck move comes back to a plan that was emptied, but not to one that was replaced" {
+  var session = Session(generator.generate(1, :normal))
+  expect session.respond("plan g c") == """
+    Your plan, in pencil:
+      (your wax)   . . . T T .   6 left
+      Grievances   . . . G G .   5 left, obliterates Thumb
+      Customs      . C C G G .   4 left
+      permit       refused: needs Acorn, Eel, Ibis; has Goose
+    """
+  expect session.respond("g") == """
+    The clerk of Grievances sighs, having had a far worse day than you.
+      Approved: the Goose comes down on spaces 4 and 5, obliterating the Thumb.
+
+       .---1-------2-------3-------4-------5-------6---.
+      (        |       |       | Goose | Goose |        )   5 of 6 stamps left
+       '----------------=== ribbon ====----------------'    remelt unused
+    """
+  expect session.respond("plan c") == """
+    Your plan, in pencil:
+      (your wax)   . . . G G .   5 left
+      Customs      . C C G G .   4 left
+      permit       refused: needs Acorn, Eel, Ibis; has Goose
+    """
+  expect session.respond("undo") == """
+    All record of your visit to Grievances is mislaid.
+
+       .---1-------2-------3-------4-------5-------6---.
+      (        |       |       | Thumb | Thumb |        )   6 of 6 stamps left
+       '----------------=== ribbon ====----------------'    remelt unused
+    """
+  expect session.respond("plan") == """
+    Your plan, in pencil:
+      (your wax)   . . . T T .   6 left
+      Customs      refused: needs Goose
+      permit       not reached
+    """
+  expect session.respond("plan g") == """
+    Your plan, in pencil:
+      (your wax)   . . . T T .   6 left
+      Grievances   . . . G G .   5 left, obliterates Thumb
+      permit       refused: needs Acorn, Eel, Ibis; has Goose
+    """
+  expect session.respond("g") == """
+    The clerk of Grievances sighs, having had a far worse day than you.
+      Approved: the Goose comes down on spaces 4 and 5, obliterating the Thumb.
+
+       .---1-------2-------3-------4-------5-------6---.
+      (        |       |       | Goose | Goose |        )   5 of 6 stamps left
+       '----------------=== ribbon ====----------------'    remelt unused
+    """
+  expect session.respond("then c") == """
+    Your plan, in pencil:
+      (your wax)   . . . G G .   5 left
+      Customs      . C C G G .   4 left
+      permit       refused: needs Acorn, Eel, Ibis; has Goose
+    """
+  expect session.respond("erase") == "There's no plan."
+  expect session.respond("erase") == "There's no plan."
+  expect session.respond("restart") == """
+    You queue for a fresh copy of the petition.
+
+      Ministry     Mark    1 2 3 4 5 6   Demands        Refuses
+      Agriculture  Acorn   . . . A . A   Bell           Fish, Goose
+      Bridges      Bell    B . B . . .   Crown          Acorn
+      Customs      Crown   . C C . . .   Goose          Dodo
+      Delays       Dodo    . . . D . D   Ibis           Eel
+      Etiquette    Eel     E . E . E .   Acorn, Bell    Thumb
+      Ferries      Fish    F F . F . .   Eel            Thumb
+      Grievances   Goose   . . . G G .   Thumb          Ibis
+      Heraldry     Hound   H H . . . .   Thumb          Acorn
+      Ink          Ibis    I I . . . .   Goose          Dodo, Hound
+      (your wax)           . . . T T .
+
+    The Permit Office demands the Acorn, the Eel and the Ibis, and refuses the
+    Goose.
+
+       .---1-------2-------3-------4-------5-------6---.
+      (        |       |       | Thumb | Thumb |        )   6 of 6 stamps left
+       '----------------=== ribbon ====----------------'    remelt unused
+    """
+  expect session.respond("plan") == """
+    Your plan, in pencil:
+      (your wax)   . . . T T .   6 left
+      Grievances   . . . G G .   5 left, obliterates Thumb
+      permit       refused: needs Acorn, Eel, Ibis; has Goose
+    """
+}
