@@ -1,4 +1,4 @@
-// What the player can type.
+// What the player can type, and the help that explains it.
 import ./bureaucracy { Ministry, Move }
 
 pub type Command =
@@ -21,6 +21,11 @@ pub type Command =
   | quit
 
 pub const help = """
+  Your petition has one blob of wax, with six spaces. A clerk who sees every
+  mark that the ministry demands, and none that it refuses, presses its mark
+  over its own spaces, and whatever was there is gone. A mark counts as long as
+  any space shows it. Each stamp wears the wax, but a refusal costs nothing.
+
     a to i    visit the ministry with that initial (its name or mark works too)
     permit    present the petition at the Permit Office
     remelt    once only: restore the wax, and wipe all spaces but 3 and 4

@@ -120,10 +120,3 @@ pub fn seal(wax: Wax) -> Text {
        '----------------=== ribbon ====----------------'    {remelt}
     """
 }
-
-pub const granted_permit = """
-    +===============================================+
-    |          P E R M I T   G R A N T E D          |
-    |   The bearer may now apply for a petition.    |
-    +===============================================+
-  """

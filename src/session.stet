@@ -6,8 +6,8 @@ import ./display
 import ./game { Game }
 import ./plan { Plan }
 import ./porter { Porter }
-import ./prose
 import ./puzzle { Puzzle }
+import ./registrar
 import ./routes
 import ./rows
 
@@ -30,20 +30,13 @@ pub fn Session.new(puzzle: Puzzle) -> Session {
   Session { game: Game(puzzle), plan: Plan([]), porter: Porter() }
 }
 
-const rules = """
-  Your petition has one blob of wax, with six spaces. A clerk who sees every
-  mark that the ministry demands, and none that it refuses, presses its mark
-  over its own spaces, and whatever was there is gone. A mark counts as long as
-  any space shows it. Each stamp wears the wax, but a refusal costs nothing.
-  """
-
 const no_plan = "There's no plan."
 
 pub fn Session.opening(self) -> Text {
   claim never panics
   claim result.ends_with(@look())
 
-  "{rules}\n\n{commands.help}\n\n{@look()}"
+  "{commands.help}\n\n{@look()}"
 }
 
 pub fn Session.respond(edit self, line: Str) -> Text {
@@ -147,7 +140,7 @@ pub fn Session.respond(edit self, line: Str) -> Text {
     :go => @go()
     :route => rows.route(@game.puzzle.offices, @game.puzzle.start, @game.moves)
     :look => @look()
-    :help => "{rules}\n\n{commands.help}"
+    :help => commands.help
     :quit => {
       @status = :abandoned
       "You go home without a permit."
@@ -273,23 +266,9 @@ fn Session.apply_for_permit(edit self) -> Text {
   claim (@status is :granted) == @game.puzzle.offices.permit_office.approves(@game.wax)
   claim @game == old @game
 
-  greeting = "The Registrar of Permits holds your seal up to the window."
   objections = @game.puzzle.offices.permit_office.objections(@game.wax)
-  if not objections.is_empty() { return "{greeting}\n{clerks.refusal(objections, @game.wax)}" }
+  if not objections.is_empty() { return registrar.refusal(objections, @game.wax) }
 
   @status = :granted
-  "{greeting}\n  \"I can find nothing wrong with it. How irregular.\"\n\n{display.granted_permit}\n\n{@score()}"
-}
-
-fn Session.score(self) -> Text {
-  moves = @game.moves.size
-  fewest = @game.puzzle.solution.size
-  comparison = if moves == fewest {
-    "It can't be done in fewer."
-  } else {
-    "It can be done in {fewest}."
-  }
-
-  hints = @porter.hints_given.with_noun("hint", "hints")
-  prose.paragraph("You took {moves.with_noun("move", "moves")} and {hints}. {comparison}")
+  registrar.approval(@game.moves.size, @game.puzzle.solution.size, @porter.hints_given)
 }
