@@ -1,7 +1,9 @@
 // The conversation with the player: a line comes in, and some lines go out. It uses no ports.
+part promises
+
 import ./bureaucracy { Move, Objection }
 import ./clerks
-import ./commands
+import ./commands { Command }
 import ./display
 import ./game { Game }
 import ./plan { Plan }
@@ -41,77 +43,18 @@ pub fn Session.opening(self) -> Text {
 
 pub fn Session.respond(edit self, line: Str) -> Text {
   proved require @status is :playing
-  spec offices = (old @game).puzzle.offices
   spec typed = commands.parse(line)
-  spec planned = (old @plan).moves
-  spec struck = (old @plan).struck
   claim never panics except [porter.lose_count]
+  claim keeps_promise(typed, old self, self, result)
+
+  // No command changes the petition, only a hint involves the porter, and only two end the game.
   claim @game.puzzle == old @game.puzzle
+  claim typed is some(:hint) or @porter == old @porter
+  claim (@status is :abandoned) == (typed is some(:quit))
+  claim if @status is :granted { typed is some(:permit) }
 
   // The wax never changes without being drawn again, so the last seal on the screen is never stale.
   claim if @game.wax != old @game.wax { result.ends_with(display.seal(@game.wax)) }
-  claim if typed is some(:look | :restart) { result.ends_with(@look()) }
-
-  claim match typed {
-    some(:move(move)) => if offices.after(old @game.wax, move) is some(next) {
-      @game.wax == next and @game.moves == old @game.moves + [move]
-    } else {
-      self == old self
-        and result.ends_with(clerks.refusal(offices.objections(@game.wax, move), @game.wax))
-    }
-    some(:permit) => if offices.permit_office.approves(old @game.wax) {
-      @status is :granted and @game == old @game
-    } else {
-      self == old self
-        and result.ends_with(clerks.refusal(offices.permit_office.objections(@game.wax), @game.wax))
-    }
-    some(:undo) => @game.moves == (old @game.moves)[..max(old @game.moves.size - 1, 0)]
-    some(:restart) => @game.moves.is_empty()
-    some(:survey | :survey_plan | :show_plan | :unknown_move(_) | :route) => self == old self
-    some(:replace_plan(_) | :extend_plan(_) | :erase) => @game == old @game
-    some(:go) => if routes.outcome(offices, old @game.wax, planned) is some(end) {
-      @game.wax == end and @game.moves == old @game.moves + planned
-    } else {
-      self == old self
-    }
-    some(:hint | :look | :help | :quit) | none => @game == old @game
-  }
-
-  // The plan follows the play, and otherwise changes only when it's edited.
-  claim match typed {
-    some(:move(move)) if @game != old @game => if planned.first() == move {
-      @plan.moves == planned[1..] and @plan.struck == struck + [some(move)]
-    } else {
-      @plan.moves == planned and @plan.struck == struck + [none]
-    }
-    some(:go) if @game != old @game =>
-      @plan.moves.is_empty() and @plan.struck == struck + planned.map(move => some(move))
-    some(:undo) if struck.last() is some(entry) => struck == @plan.struck + [entry]
-      and if entry is some(move) { @plan.moves == [move] + planned } else { @plan.moves == planned }
-    some(:restart) => @plan.moves == (old @plan).unstruck()
-    some(:replace_plan(moves)) => @plan.moves == moves and @plan.struck.is_empty()
-    some(:extend_plan(moves)) => @plan.moves == planned + moves and @plan.struck == struck
-    some(:erase) => @plan.moves == planned[..max(planned.size - 1, 0)] and @plan.struck == struck
-    else => @plan == old @plan
-  }
-
-  // Rows are drawn for the wax and the moves that the player asked about.
-  claim match typed {
-    some(:survey) => result == rows.survey(offices, "(your wax)", @game.wax)
-    some(:survey_plan) => result == @survey_plan()
-    some(:show_plan | :replace_plan(_) | :extend_plan(_) | :erase) if not @plan.moves.is_empty() =>
-      result == rows.plan(offices, @game.wax, @plan.moves)
-    some(:go) if @game != old @game =>
-      result.starts_with(rows.rounds(offices, old @game.wax, planned))
-    some(:go) => result.ends_with(@show_plan())
-    some(:route) => result == rows.route(offices, @game.puzzle.start, @game.moves)
-    else => true
-  }
-
-  claim (@status is :abandoned) == (typed is some(:quit))
-  claim if @status is :granted { typed is some(:permit) }
-  claim @porter.hints_given == old @porter.hints_given + if typed is some(:hint) { 1 } else { 0 }
-  claim typed is some(:hint) or @porter == old @porter
 
   command =
     commands.parse(line) else return "No office answers to that. Type help for the commands."
@@ -206,18 +149,7 @@ fn Session.go(edit self) -> Text {
   proved require @status is :playing
 
   spec planned = (old @plan).moves
-  claim if not planned.is_empty()
-      and routes.outcome(@game.puzzle.offices, old @game.wax, planned) is some(end) {
-    @game.wax == end
-      and @game.moves == old @game.moves + planned
-      and @plan.moves.is_empty()
-      and @plan.struck == old @plan.struck + planned.map(move => some(move))
-      and result.starts_with(rows.rounds(@game.puzzle.offices, old @game.wax, planned))
-      and result.ends_with(display.seal(end))
-  } else {
-    self == old self and result.ends_with(@show_plan())
-  }
-
+  claim go_promise(old self, self, result)
   claim @game.puzzle == old @game.puzzle and @porter == old @porter and @status is :playing
 
   if @plan.moves.is_empty() { return no_plan }
