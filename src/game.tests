@@ -1,6 +1,5 @@
-import ./bureaucracy { Ministry }
 import ./generator
-import ./model { Model }
+import ./model { Model, every_move }
 
 // Random moves are mostly refused, so this tries all of them at each turn, and goes on with one
 // that was accepted.
@@ -9,7 +8,7 @@ test "a game agrees with the model on every move, until none is left" (seed: Int
   var model = Model(game.wax)
   for pick in picks {
     var accepted = List<(Game, Model)>()
-    for move in Ministry.all.map(ministry => Move.visit(ministry)) + [Move.remelt] {
+    for move in every_move {
       var tried = copy game
       objections = tried.play(move)
       if model.moved(game.puzzle.offices, move) is some(next) {

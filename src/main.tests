@@ -1,5 +1,6 @@
 // These tests run the real main on a simulated machine.
 import server/scenarios { becomes_true, run_command, start_command }
+import ./model { name_of }
 import ./routes
 import ./screen
 import ./wax { Space, Wax }
@@ -45,7 +46,7 @@ test "each level deals a petition of its own length, which can be won from what'
     route = routes.solve(directory.offices, Wax(thumbprint, thickness)) else panic("it can be won")
     expect fewest <= route.size <= most
 
-    lines = route.map(move => if move is :visit(ministry) { ministry.title } else { "remelt" })
+    lines = route.map(move => name_of(move))
     played = run_command("--seed={seed} {option}", input: "{lines.join("\n")}\npermit\n")
     expect played.stdout.contains(
       "You took {route.size} moves and 0 hints. It can't be done in fewer."

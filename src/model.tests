@@ -3,6 +3,15 @@
 import ./bureaucracy { Bureaucracy, Clerk, Ministry, Move }
 import ./wax { Mark, Wax }
 
+// The tests have their own list of the moves and their own names for them, so that a slip in the
+// game's would show.
+pub const every_move: List<Move> =
+  Ministry.all.map(ministry => Move.visit(ministry)) + [Move.remelt]
+
+pub fn name_of(move: Move) -> Text {
+  if move is :visit(ministry) { ministry.title } else { "remelt" }
+}
+
 pub data Model { piles: List<List<Mark>>, thickness: Int, stamps: Int, remelts: Int }
 
 pub fn Model.new(wax: Wax) -> Model {
@@ -51,10 +60,9 @@ pub fn Model.is_won_by(self, offices: Bureaucracy, route: [Move]) -> Bool {
 // Tries every order of moves, with no memory of the states that it has seen.
 pub fn Model.can_win_within(self, offices: Bureaucracy, moves: Int) -> Bool {
   if moves < 0 { return false }
-  @satisfies(offices.permit_office)
-    or (Ministry.all.map(ministry => Move.visit(ministry)) + [Move.remelt]).any(move => {
-      @moved(offices, move) is some(next) and next.can_win_within(offices, moves - 1)
-    })
+  @satisfies(offices.permit_office) or every_move.any(move => {
+    @moved(offices, move) is some(next) and next.can_win_within(offices, moves - 1)
+  })
 }
 
 // All that decides which moves can follow.
@@ -65,13 +73,12 @@ fn Model.position(self) -> (List<Mark?>, Int, Int) {
 // Returns every shortest route that wins. It tries all routes of one length and then of the next,
 // and drops only those that come to where a shorter one has been.
 pub fn Model.shortest_wins(self, offices: Bureaucracy) -> List<List<Move>> {
-  moves = Ministry.all.map(ministry => Move.visit(ministry)) + [Move.remelt]
   var walks: List<(List<Move>, Model)> = [([], self)], seen = Set<(List<Mark?>, Int, Int)>()
   loop {
     won = walks.filter(((_, end)) => end.satisfies(offices.permit_office))
     if walks.is_empty() or not won.is_empty() { return won.map(((route, _)) => route) }
     for (_, end) in walks { seen.add(end.position()) }
-    walks = walks.flat_map(((route, end)) => moves.filter_map(move => {
+    walks = walks.flat_map(((route, end)) => every_move.filter_map(move => {
       next = try end.moved(offices, move)
       if seen.has(next.position()) { none } else { some((route + [move], next)) }
     }))

@@ -1,7 +1,7 @@
 // The pencil commands again, slow and plain, from the owner's words. It's built on the model of the
 // rules, and calls none of the game's functions.
-import ./bureaucracy { Bureaucracy, Clerk, Ministry, Move }
-import ./model { Model }
+import ./bureaucracy { Bureaucracy, Clerk, Move }
+import ./model { Model, every_move, name_of }
 import ./wax { Mark }
 
 // Plans are numbered, and `struck_from` is the one that the move was struck off, if any.
@@ -13,13 +13,6 @@ pub data Player {
   made: List<Made> = [],
   plan: List<Move> = [],
   plan_number: Int = 0,
-}
-
-pub const every_move: List<Move> =
-  Ministry.all.map(ministry => Move.visit(ministry)) + [Move.remelt]
-
-pub fn name_of(move: Move) -> Text {
-  if move is :visit(ministry) { ministry.title } else { "remelt" }
 }
 
 pub fn Player.wax(self) -> Model { @made.last()?.wax else @fresh }

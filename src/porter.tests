@@ -1,8 +1,8 @@
 import random
 import ./bureaucracy { Bureaucracy }
 import ./generator { Level, Stamps }
-import ./model { Model }
-import ./pencil_model { Player, every_move, name_of }
+import ./model { Model, every_move, name_of }
+import ./pencil_model { Player }
 import ./puzzle { Puzzle }
 import ./samples { small_puzzle, small_wax }
 import ./screen { Purpose, Step }

@@ -1,8 +1,8 @@
 import random
-import ./bureaucracy { Bureaucracy, Clerk, Ministry }
+import ./bureaucracy { Bureaucracy, Clerk }
 import ./generator { Level, Stamps }
-import ./model { Model }
-import ./pencil_model { Player, every_move, name_of }
+import ./model { Model, every_move, name_of }
+import ./pencil_model { Player }
 import ./samples { small_puzzle }
 import ./screen { Directory, Refusal, Seal }
 import ./wax { Mark, Space }
@@ -319,8 +319,6 @@ fn expect_true_report(printed: Str, offices: Bureaucracy, model: Model, move: Mo
 // accepted, or now and then by an undo.
 fn expect_true_screens(puzzle: Puzzle, picks: [u8]) {
   offices = puzzle.offices
-  commands = Ministry.all.map(ministry => (copy ministry.title, Move.visit(ministry)))
-    + [("remelt", Move.remelt)]
   var session = Session(puzzle), model = Model(puzzle.start), earlier = List<Model>()
   expect_whole_view(session.opening(), offices, model)
   for turn, pick in picks {
@@ -332,18 +330,17 @@ fn expect_true_screens(puzzle: Puzzle, picks: [u8]) {
     expect screen.read_refusals(verdict) == refusals_of(model, offices.permit_office)
     expect verdict.contains("G R A N T E D") == model.satisfies(offices.permit_office)
 
-    for (line, move) in commands {
-      expect_true_report(session.reply_to(line), offices, model, move)
+    for move in every_move {
+      expect_true_report(session.reply_to(name_of(move)), offices, model, move)
     }
 
-    accepted =
-      commands.filter_map(((line, move)) => model.moved(offices, move).map(next => (line, next)))
+    accepted = every_move.filter_map(move => model.moved(offices, move).map(next => (move, next)))
     if accepted.is_empty() or (turn % 5 == 4 and not earlier.is_empty()) {
       _ = session.respond("undo")
       model = earlier.pop() else panic("the first move can be made")
     } else {
-      (line, next) = accepted[Int(pick) % accepted.size]
-      _ = session.respond(line)
+      (move, next) = accepted[Int(pick) % accepted.size]
+      _ = session.respond(name_of(move))
       earlier.push(model)
       model = next
     }
