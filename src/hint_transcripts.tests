@@ -2,12 +2,12 @@
 import ./generator
 import ./screen
 import ./session { Session }
+import ./typing { initials_of }
 
 // Asks for a hint, and returns the initials of its moves, after a ? for each that's left to find.
 fn hint(edit session: Session) -> Text {
   given = screen.read_hint(session.respond("hint"))
-  "? ".repeat(given.untold)
-    + given.steps.map(step => step.move.title()[..1].lower_ascii()).join(" ")
+  "? ".repeat(given.untold) + initials_of(given.steps.map(step => step.move))
 }
 
 test "after a detour is undone, the hints carry on from where they were" {

@@ -7,6 +7,7 @@ import ./puzzle { Puzzle }
 import ./samples { small_puzzle, small_wax }
 import ./screen { Purpose, Step }
 import ./session { Session }
+import ./typing { moves_of }
 
 fn Porter.ask(edit self, game: Game, times: Int) -> Text {
   for _ in 1..times { _ = @hint(game) }
@@ -17,12 +18,6 @@ fn game_after(moves: [Move]) -> Game {
   var game = Game(small_puzzle())
   for move in moves { expect game.play(move).is_empty() }
   game
-}
-
-fn moves_of(initials: Str) -> List<Move> {
-  initials.bytes.flat_map(
-    initial => every_move.filter(move => name_of(move)[0].lower_ascii() == initial)
-  )
 }
 
 test "the first hint gives away only the last move" {
@@ -70,13 +65,13 @@ test "hints resume from the part of the ending that's still the same" {
 test "a tie goes to the ending that was told most recently, and then by the alphabet" {
   // `d h b`, `h b d` and `h d b` all lead to `h i a r g f`, and win in the fewest moves.
   (told, next) = each(
-    ("bhiargf dhiargf", "bdhiargf"),
-    ("dhiargf bhiargf", "hbhiargf"),
-    ("bhiargf dhiargf bhiargf", "hbhiargf"),
-    ("bhiargf dhiargf hiargf e", "bdhiargf"),
+    ("b h i a r g f, d h i a r g f", "b d h i a r g f"),
+    ("d h i a r g f, b h i a r g f", "h b h i a r g f"),
+    ("b h i a r g f, d h i a r g f, b h i a r g f", "h b h i a r g f"),
+    ("b h i a r g f, d h i a r g f, h i a r g f, e", "b d h i a r g f"),
   )
   var porter = Porter()
-  for initials in told.words() { porter.remember(moves_of(initials)) }
+  for initials in told.split(',') { porter.remember(moves_of(initials)) }
   hint = screen.read_hint(porter.hint(Game(generator.generate(5, :normal))))
   expect hint.steps.map(step => step.move) == moves_of(next)
 }

@@ -5,18 +5,12 @@ import ./model { Model, every_move, name_of }
 import ./pencil_model { Player }
 import ./samples { small_puzzle }
 import ./screen { Directory, Refusal, Seal }
+import ./typing { enter, initials_of, reply_to }
 import ./wax { Mark, Space }
-
-// Types each of the words as a line, and returns the last reply.
-fn Session.enter(edit self, words: Str) -> Text {
-  var reply = ""
-  for word in words.words() { reply = @respond(word) }
-  reply
-}
 
 test "an approved visit says what was stamped and lost, and draws the wax" {
   var session = Session(small_puzzle())
-  expect session.enter("a b") == """
+  expect enter(edit session, "a, b") == """
     The clerk of Bridges looks up from a model of a collapsed viaduct.
       Approved: the Bell comes down on spaces 1 and 2, obliterating the Thumb.
 
@@ -28,12 +22,12 @@ test "an approved visit says what was stamped and lost, and draws the wax" {
 
 test "a refusal gives its reasons, and changes nothing" {
   var session = Session(small_puzzle())
-  expect session.enter("permit") == """
+  expect enter(edit session, "permit") == """
     The Registrar of Permits holds your seal up to the window.
       Refused: "I must see the Crown, and no space shows it."
       Refused: "I must see the Dodo, and no space shows it."
     """
-  expect session.enter("d") == """
+  expect enter(edit session, "d") == """
     The clerk of Delays will be with you shortly, and eventually is.
       Refused: "I must see the Acorn, and no space shows it."
       Refused: "I will not have the Thumb, and there it is in spaces 1 and 2."
@@ -43,29 +37,29 @@ test "a refusal gives its reasons, and changes nothing" {
 
 test "worn wax has to be remelted, which works only once" {
   var session = Session(small_puzzle())
-  expect session.enter("a b c d").ends_with("worn too thin to take my stamp.\"")
-  expect session.enter("remelt").contains("obliterating the Bell.")
-  expect session.enter("remelt")
+  expect enter(edit session, "a, b, c, d").ends_with("worn too thin to take my stamp.\"")
+  expect enter(edit session, "remelt").contains("obliterating the Bell.")
+  expect enter(edit session, "remelt")
     == "  Refused: the wax has been remelted once, and won't stand it again."
 }
 
 test "the permit ends the game, with a score" {
   (route, score) = each(
-    ("a b c remelt d", "You took 5 moves and 0 hints. It can't be done in fewer."),
-    ("hint restart a b c remelt d d", "You took 6 moves and 1 hint. It can be done in 5."),
+    ("a, b, c, remelt, d", "You took 5 moves and 0 hints. It can't be done in fewer."),
+    ("hint, restart, a, b, c, remelt, d, d", "You took 6 moves and 1 hint. It can be done in 5."),
     (
-      "permit a undo a d hint hint b c remelt d d d",
+      "permit, a, undo, a, d, hint, hint, b, c, remelt, d, d, d",
       "You took 7 moves and 2 hints. It can be done in 5.",
     ),
   )
   var session = Session(small_puzzle())
-  expect session.enter("{route} permit").ends_with(score)
+  expect enter(edit session, "{route}, permit").ends_with(score)
   expect session.status == :granted
 }
 
 test "the opening and the help list each command, and name the spaces that a remelt spares" {
   session = Session(small_puzzle())
-  printed = each(session.opening(), session.reply_to("help"))
+  printed = each(session.opening(), reply_to(session, "help"))
   for word in "permit remelt hint undo restart survey plan then erase go route look help quit".words() {
     expect printed.contains("\n  {word} ")
   }
@@ -77,21 +71,23 @@ test "the opening and the help list each command, and name the spaces that a rem
 
 test "undo takes back accepted moves, and passes over refusals" {
   var session = Session(small_puzzle())
-  expect session.enter("a remelt c undo").starts_with("All record of the remelt is mislaid.")
-  expect session.enter("undo").starts_with("All record of your visit to Agriculture is mislaid.")
-  expect session.enter("undo") == "There's nothing to take back."
+  expect enter(edit session, "a, remelt, c, undo")
+    .starts_with("All record of the remelt is mislaid.")
+  expect enter(edit session, "undo")
+    .starts_with("All record of your visit to Agriculture is mislaid.")
+  expect enter(edit session, "undo") == "There's nothing to take back."
   expect session == Session(small_puzzle())
 }
 
 test "restart goes back to the fresh wax" {
   var session = Session(small_puzzle())
-  _ = session.enter("a b remelt restart")
+  _ = enter(edit session, "a, b, remelt, restart")
   expect session == Session(small_puzzle())
 }
 
 test "the route has the moves that were accepted and not undone" {
   var session = Session(small_puzzle())
-  expect session.enter("b restart a d b remelt undo c remelt route") == """
+  expect enter(edit session, "b, restart, a, d, b, remelt, undo, c, remelt, route") == """
     Your route so far:
       (fresh wax)  T T . . . .   3 left
       Agriculture  T T A . . A   2 left
@@ -132,11 +128,10 @@ test "an empty plan isn't shown or surveyed" {
   expect session.respond("erase") == "There's no plan."
 }
 
-// Types the lines, which have commas between them, and returns the initials of the plan's moves.
 fn plan_after(lines: Str) -> Text {
   var session = Session(small_puzzle())
-  for line in lines.split(',') { _ = session.respond(line) }
-  session.plan.moves.map(move => move.title()[..1].lower_ascii()).join(" ")
+  _ = enter(edit session, lines)
+  initials_of(session.plan.moves)
 }
 
 test "only an accepted move that's the plan's first is struck off" {
@@ -168,7 +163,7 @@ test "go does just what typing the moves does, and doesn't present the petition"
   var sent = Session(small_puzzle())
   _ = sent.respond("plan a b c r d")
   var typed = copy sent
-  _ = typed.enter("a b c r d")
+  _ = enter(edit typed, "a, b, c, r, d")
   expect sent.respond("go") == """
     You make the rounds:
       Agriculture  T T A . . A   2 left
@@ -201,7 +196,7 @@ test "the moves of a go are undone one at a time" {
 test "the porter remembers what he told, after an undo or a restart" {
   var session = Session(small_puzzle())
   way_back = each("undo", "restart")
-  expect session.enter("hint hint a {way_back} hint").contains("leaves 2 earlier moves")
+  expect enter(edit session, "hint, hint, a, {way_back}, hint").contains("leaves 2 earlier moves")
 }
 
 test "a player who reads only the hints wins, after any false start" (
@@ -215,12 +210,12 @@ test "a player who reads only the hints wins, after any false start" (
   if hint.replace("\n", " ").cut_text("Undo ").1 is some(rest) {
     count = rest.cut(' ').0.to_int() else panic("the hint has a count")
     for _ in 0..count {
-      expect session.reply_to("hint").contains("No order of visits")
+      expect reply_to(session, "hint").contains("No order of visits")
       _ = session.respond("undo")
     }
   }
 
-  hint = session.enter("hint ".repeat(14))
+  for _ in 0..14 { hint = session.respond("hint") }
   steps = hint.lines().filter_map(line => line.cut_text(": ").1)
   for _, step in reverse steps {
     expect not session.respond(step.cut(',').0).contains("Refused")
@@ -275,12 +270,6 @@ fn refusals_of(model: Model, clerk: Clerk) -> List<Refusal> {
   refusals
 }
 
-// Returns what this line would print, and leaves the session as it is.
-fn Session.reply_to(self, line: Str) -> Text {
-  var tried = copy self
-  tried.respond(line)
-}
-
 fn expect_whole_view(printed: Str, offices: Bureaucracy, model: Model) {
   expect screen.read_directory(printed) == Directory { offices, your_wax: seal_of(model).spaces }
   expect screen.read_seal(printed) == seal_of(model)
@@ -322,16 +311,16 @@ fn expect_true_screens(puzzle: Puzzle, picks: [u8]) {
   var session = Session(puzzle), model = Model(puzzle.start), earlier = List<Model>()
   expect_whole_view(session.opening(), offices, model)
   for turn, pick in picks {
-    expect_whole_view(session.reply_to("look"), offices, model)
-    expect_whole_view(session.reply_to("restart"), offices, Model(puzzle.start))
-    expect screen.read_seal(session.reply_to("undo")) == earlier.last().map(last => seal_of(last))
+    expect_whole_view(reply_to(session, "look"), offices, model)
+    expect_whole_view(reply_to(session, "restart"), offices, Model(puzzle.start))
+    expect screen.read_seal(reply_to(session, "undo")) == earlier.last().map(last => seal_of(last))
 
-    verdict = session.reply_to("permit")
+    verdict = reply_to(session, "permit")
     expect screen.read_refusals(verdict) == refusals_of(model, offices.permit_office)
     expect verdict.contains("G R A N T E D") == model.satisfies(offices.permit_office)
 
     for move in every_move {
-      expect_true_report(session.reply_to(name_of(move)), offices, model, move)
+      expect_true_report(reply_to(session, name_of(move)), offices, model, move)
     }
 
     accepted = every_move.filter_map(move => model.moved(offices, move).map(next => (move, next)))
