@@ -1,5 +1,6 @@
 // Reads back what the game prints, as a player does. It calls none of the code that draws.
 import ./bureaucracy { Bureaucracy, Clerk, Desk, Ministry, Move, Objection, ministry_count }
+import ./model { Model }
 import ./wax { Mark, Space }
 
 pub data Seal { spaces: List<Mark?>, stamps_left: Int, thickness: Int, is_remelted: Bool }
@@ -27,6 +28,16 @@ pub fn spaces_in(text: Str) -> List<Space> {
 
 // Undoes the wrapping of lines.
 pub fn unwrapped(text: Str) -> Text { text.words().list().join(" ") }
+
+// What `read_seal` should find for this wax.
+pub fn seal_of(model: Model) -> Seal {
+  Seal {
+    spaces: model.piles.map(pile => pile.last()),
+    stamps_left: model.thickness - model.stamps,
+    thickness: model.thickness,
+    is_remelted: model.remelts > 0,
+  }
+}
 
 // Returns none if the text has no picture of the wax.
 pub fn read_seal(printed: Str) -> Seal? {
