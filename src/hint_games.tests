@@ -5,8 +5,8 @@ import ./game { Game }
 import ./generator { Level, Stamps }
 import ./hint_model { model_hint }
 import ./hints
-import ./model { Model, every_move, name_of }
-import ./pencil_model { Player }
+import ./lockstep { Lockstep }
+import ./model { Model, name_of }
 import ./porter { Porter }
 import ./puzzle { Puzzle }
 import ./screen { Purpose, Step }
@@ -121,30 +121,19 @@ data Heard { wax: Model, ending: List<Move>, untold: Int }
 
 // Plays at random, with many hints, detours, undos and restarts, and reads back the hints.
 fn hints_heard(puzzle: Puzzle, seed: Int) -> List<Heard> {
-  var rng = random.new(seed), session = Session(puzzle), heard = List<Heard>()
-  var player = Player { offices: puzzle.offices, fresh: Model(puzzle.start) }
+  var rng = random.new(seed), both = Lockstep(puzzle), heard = List<Heard>()
   for _ in 0..60 {
+    wax = both.player.wax()
     match rng.below(12) {
-      0 => {
-        while not player.made.is_empty() { player.undo() }
-        _ = session.respond("restart")
-      }
-      1..=2 => {
-        player.undo()
-        _ = session.respond("undo")
-      }
-      3..=6 => {
-        accepted = every_move.filter(move => player.wax().moved(player.offices, move) is not none)
-        move = rng.choice(accepted) else continue
-        player.play(move)
-        _ = session.respond(name_of(move))
-      }
+      0 => both.restart()
+      1..=2 => both.undo()
+      3..=6 => both.play(rng.choice(wax.accepted_moves(puzzle.offices)) else continue)
       else => {
-        reply = session.respond("hint")
+        reply = both.session.respond("hint")
         if not reply.contains("Last of all") { continue }
         hint = screen.read_hint(reply)
         ending = hint.steps.map(step => step.move)
-        heard.push(Heard { wax: player.wax(), ending, untold: hint.untold })
+        heard.push(Heard { wax, ending, untold: hint.untold })
       }
     }
   }

@@ -52,6 +52,10 @@ pub fn Model.moved(self, offices: Bureaucracy, move: Move) -> Model? {
   next
 }
 
+pub fn Model.accepted_moves(self, offices: Bureaucracy) -> List<Move> {
+  every_move.filter(move => @moved(offices, move) is not none)
+}
+
 pub fn Model.is_won_by(self, offices: Bureaucracy, route: [Move]) -> Bool {
   first = route.first() else return @satisfies(offices.permit_office)
   @moved(offices, first) is some(next) and next.is_won_by(offices, route[1..])
