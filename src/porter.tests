@@ -46,12 +46,12 @@ test "hints carry on from where they were, after a move or an undo" {
   expect porter.hint(game_after([])).contains("leaves 1 earlier move for")
 }
 
-test "hints start again when the route has a different ending" {
+test "a told ending that finishes no shortest route adds nothing to a hint" {
   var porter = Porter { told: [[:visit(:delays), :visit(:customs)]] }
   expect porter.hint(game_after([])).contains("leaves 4 earlier moves")
 }
 
-test "hints resume from the part of the ending that's still the same" {
+test "a hint builds on as much of a told ending as finishes a shortest route" {
   var porter = Porter { told: [[:visit(:ink), :visit(:customs), :visit(:delays)]] }
   expect porter.hint(game_after([])).contains("leaves 3 earlier moves")
 }
