@@ -24,6 +24,9 @@ pub data Bureaucracy { desks: [Desk; ministry_count], permit_office: Clerk }
 pub type Move = visit(Ministry) | remelt
 pub type Objection = missing(Mark) | unwanted(Mark) | too_thin | already_remelted
 
+// A survey lists the moves in this order, and the search tries them in it.
+pub const all_moves: List<Move> = Ministry.all.map(ministry => Move.visit(ministry)) + [Move.remelt]
+
 pub fn Move.title(self) -> Str {
   match self {
     :visit(ministry) => ministry.title

@@ -2,7 +2,9 @@
 import random { Rng }
 import ./bureaucracy { Bureaucracy, Clerk, Desk, Ministry, Move, ministry_count }
 import ./puzzle { Puzzle }
+import ./route_lemmas
 import ./routes
+import ./search
 import ./wax { Mark, Space, Wax, space_count }
 
 // The last three columns are about the shortest solution: its least and greatest number of moves,
@@ -67,7 +69,7 @@ pub fn generate(seed: Int, level: Level) -> Puzzle {
       route.has(:remelt)
     }
   } by {
-    routes.wax_runs_out(result.offices, result.start, route)
+    route_lemmas.wax_runs_out(result.offices, result.start, route)
   }
 
   var rng = random.new(seed)
@@ -100,7 +102,7 @@ pub fn deal(seed: Int, level: Level, stamps: Stamps?) -> Puzzle? {
   // Wax that's at least as thick as the level's own is never refused.
   claim if stamps is some(count) and count >= own.start.thickness { result is not none } by {
     if stamps is some(count) {
-      routes.thicker_wax_will_do(
+      route_lemmas.thicker_wax_will_do(
         own.offices,
         own.start,
         own.start.with_thickness(count),
@@ -111,8 +113,8 @@ pub fn deal(seed: Int, level: Level, stamps: Stamps?) -> Puzzle? {
 
   claim if stamps is some(count) and count < level.min_stamps() { result is none } by {
     if result is some(puzzle) {
-      routes.thicker_wax_will_do(own.offices, puzzle.start, own.start, puzzle.solution)
-      routes.wax_runs_out(own.offices, puzzle.start, puzzle.solution)
+      route_lemmas.thicker_wax_will_do(own.offices, puzzle.start, own.start, puzzle.solution)
+      route_lemmas.wax_runs_out(own.offices, puzzle.start, puzzle.solution)
     }
   }
 
@@ -132,7 +134,7 @@ fn draw_puzzle(edit rng: Rng, level: Level) -> Puzzle? {
 
   start = Wax(rng.sample(all_spaces, 2), level.thickness)
   var offices = Bureaucracy { desks: draw_desks(edit rng), permit_office: no_requirements() }
-  reachable = routes.explore(offices, start)
+  reachable = search.explore(offices, start)
   if not Mark.all.all(mark => reachable.any((wax, _) => wax.shows(mark))) { return none }
 
   spec explored = offices
@@ -141,7 +143,7 @@ fn draw_puzzle(edit rng: Rng, level: Level) -> Puzzle? {
     prove every wax, route in reachable {
       if wax.shows(ministry.mark) { route.has(:visit(ministry)) }
     } by {
-      routes.marks_come_from_visits(explored, start, route, ministry.mark)
+      route_lemmas.marks_come_from_visits(explored, start, route, ministry.mark)
     }
   }
 
@@ -151,12 +153,12 @@ fn draw_puzzle(edit rng: Rng, level: Level) -> Puzzle? {
     invariant offices.desks == explored.desks
 
     offices.permit_office = draw_permit_office(edit rng, goal, level) else continue
-    if routes.nearest_approved(reachable, offices.permit_office) is some(route)
+    if search.nearest_approved(reachable, offices.permit_office) is some(route)
         and suits(level, route) {
       prove every other: [Move] {
         routes.outcome(offices, start, other) == routes.outcome(explored, start, other)
       } by {
-        routes.only_desks_matter(offices, explored, start, other)
+        route_lemmas.only_desks_matter(offices, explored, start, other)
       }
 
       prove routes.is_shortest_win(offices, start, route)

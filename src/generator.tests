@@ -40,7 +40,7 @@ test "the seed decides the petition" {
 
 test "some order of visits reaches each ministry" (seed: Int) {
   puzzle = generate(seed, :normal)
-  reachable = routes.explore(puzzle.offices, puzzle.start)
+  reachable = search.explore(puzzle.offices, puzzle.start)
   for ministry in Ministry.all {
     expect reachable.any((_, route) => route.has(:visit(ministry)))
   }

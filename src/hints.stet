@@ -4,6 +4,7 @@ part reason_proof
 import ./bureaucracy { Bureaucracy, Clerk, Ministry, Move, Objection, is_unmet }
 import ./game { Game }
 import ./routes { is_shortest_win, outcome, wins }
+import ./search
 import ./wax { Wax, space_count }
 
 // The player has already been told the last `known` moves of the route.
@@ -47,8 +48,8 @@ fn best_known_way(offices: Bureaucracy, start: Wax, told: [List<Move>]) -> Way? 
   claim if result is some(way) { is_shortest_win(offices, start, way.route) }
   claim if result is some(way) { is_best_known(way, offices, start, told) }
 
-  reachable = routes.explore(offices, start)
-  var best = Way { route: try routes.nearest_approved(reachable, offices.permit_office), known: 0 }
+  reachable = search.explore(offices, start)
+  var best = Way { route: try search.nearest_approved(reachable, offices.permit_office), known: 0 }
   fewest = best.route.size
 
   // An older hint has to do better than the later ones, so a tie goes to the most recent.
@@ -61,7 +62,7 @@ fn best_known_way(offices: Bureaucracy, start: Wax, told: [List<Move>]) -> Way? 
       invariant best.known == 0 or was_told(best.route.last_items(best.known), told[at..])
 
       ending = moves.last_items(best.known + 1)
-      route = routes.win_ending_with(offices, start, reachable, fewest, ending) else break
+      route = search.win_ending_with(offices, start, reachable, fewest, ending) else break
       best = Way { route, known: ending.size }
     }
   }
@@ -90,7 +91,7 @@ pub fn advise(game: Game, told: [List<Move>]) -> Advice {
 
   if best_known_way(game.puzzle.offices, game.wax, told) is some(way) { return :follow(way) }
   for at, wax in reverse game.earlier {
-    if routes.solve(game.puzzle.offices, wax) is not none {
+    if search.solve(game.puzzle.offices, wax) is not none {
       return :take_back(game.earlier.size - at)
     }
   }

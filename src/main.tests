@@ -1,8 +1,8 @@
 // These tests run the real main on a simulated machine.
 import server/scenarios { becomes_true, run_command, start_command }
 import ./model { name_of }
-import ./routes
 import ./screen
+import ./search
 import ./wax { Space, Wax }
 
 fn with_tool(scene: fn()) { scenarios.run(main, autostart: false, scene) }
@@ -43,7 +43,7 @@ test "each level deals a petition of its own length, which can be won from what'
     expect seal.thickness == thickness
 
     thumbprint = [0, 1, 2, 3, 4, 5].filter(at => seal.spaces[at] == :thumb).map(at => Space(at))
-    route = routes.solve(directory.offices, Wax(thumbprint, thickness)) else panic("it can be won")
+    route = search.solve(directory.offices, Wax(thumbprint, thickness)) else panic("it can be won")
     expect fewest <= route.size <= most
 
     lines = route.map(move => name_of(move))

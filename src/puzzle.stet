@@ -1,6 +1,7 @@
 // A bureaucracy that's known to have a path to the permit.
 import ./bureaucracy { Bureaucracy, Move }
 import ./routes
+import ./search
 import ./wax { Wax }
 
 pub type Puzzle {
@@ -21,7 +22,7 @@ pub fn Puzzle.verified(offices: Bureaucracy, start: Wax) -> Puzzle? {
     every route: [Move] { not routes.wins(offices, start, route) }
   }
 
-  solution = try routes.solve(offices, start)
+  solution = try search.solve(offices, start)
   Puzzle { offices, start, solution }
 }
 

@@ -1,5 +1,5 @@
 // Draws what moves would do to the wax, with one row for each. Nothing here makes a move.
-import ./bureaucracy { Bureaucracy, Move, Objection }
+import ./bureaucracy { Bureaucracy, Move, Objection, all_moves }
 import ./display
 import ./routes { outcome }
 import ./text_lemmas
@@ -12,9 +12,9 @@ pub fn survey(offices: Bureaucracy, wax_name: Str, wax: Wax) -> Text {
   claim result.ends_with(permit_row(offices, wax))
 
   var lines: List<Text> = ["You peer in at every window:", wax_row(wax_name, wax)]
-  lines.append(routes.all_moves.map(move => move_row(offices, wax, move)))
+  lines.append(all_moves.map(move => move_row(offices, wax, move)))
   lines.push(permit_row(offices, wax))
-  prove every move: Move { routes.all_moves.has(move) }
+  prove every move: Move { all_moves.has(move) }
   prove every move: Move { lines.has(move_row(offices, wax, move)) }
   proof text_lemmas.join_has_each(lines, "\n")
   lines.join("\n")

@@ -1,5 +1,5 @@
-// Why the breadth-first search in routes.stet misses no route.
-part of routes
+// Why the breadth-first search in search.stet misses no route.
+part of search
 
 // If the move is allowed from `wax`, the search has found where it leads, within `limit` moves.
 spec fn has_step(
