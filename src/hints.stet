@@ -3,6 +3,7 @@ part reason_proof
 
 import ./bureaucracy { Bureaucracy, Clerk, Ministry, Move, Objection, is_unmet }
 import ./game { Game }
+import ./route_lemmas { a_refusal_ends_the_route }
 import ./routes { is_shortest_win, outcome, wins }
 import ./search
 import ./wax { Wax, space_count }
@@ -103,24 +104,6 @@ pub fn advise(game: Game, told: [List<Move>]) -> Advice {
   }
 
   panic("a puzzle can be won from its start")
-}
-
-// Returns the wax after the first `count` moves of the route.
-pub fn wax_after(offices: Bureaucracy, start: Wax, route: [Move], count: Int) -> Wax {
-  require 0 <= count <= route.size
-  proved require outcome(offices, start, route) is not none
-  claim never panics
-  claim outcome(offices, start, route[..count]) == result
-
-  var wax = start
-  for at in 0..count {
-    invariant outcome(offices, start, route[..at]) == wax
-
-    proof every_move_is_allowed(offices, start, route, at + 1)
-    wax = offices.after(wax, route[at]) else panic("each move of the route is allowed")
-  }
-
-  wax
 }
 
 spec fn clerk_at(offices: Bureaucracy, office: Office) -> Clerk {

@@ -69,11 +69,12 @@ fn explain_ending(game: Game, route: [Move], count: Int) -> Text {
   proved require 1 <= count <= route.size
 
   var lines: List<Text> = ["The porter counts backward from the permit on his fingers."]
+  trail = routes.trail(game.puzzle.offices, game.wax, route)
   untold = route.size - count
   for at in reverse untold..route.size {
     lead = if at == route.size - 1 { "  Last of all: " } else { "  Before that: " }
     reason = hints.reason_for(game.puzzle.offices, game.wax, route, at)
-    after = hints.wax_after(game.puzzle.offices, game.wax, route, at + 1)
+    after = trail[at + 1]  // The trail begins with the wax before the first move.
     lines.push(prose.paragraph(explain(route[at], reason, after), lead))
   }
 

@@ -1,15 +1,6 @@
 // Why the first refusal on a route with a move left out says what that move was for.
 part of hints
 
-proof fn every_move_is_allowed(offices: Bureaucracy, start: Wax, route: [Move], count: Int) {
-  require 0 <= count <= route.size and outcome(offices, start, route) is not none
-  claim outcome(offices, start, route[..count]) is not none
-
-  if count < route.size {
-    every_move_is_allowed(offices, start, route[..route.size - 1], count)
-  }
-}
-
 // `wax` differs from the wax after `count` moves of the route only by what the skipped move did.
 spec fn lacks_only(
   offices: Bureaucracy,
@@ -47,7 +38,7 @@ proof fn only_the_skipped_move_shows(
     lacks_only(offices, start, route, skipped, count + 1, wax)
   }
 
-  every_move_is_allowed(offices, start, route, count + 1)
+  a_refusal_ends_the_route(offices, start, route, count + 1)
   if count > skipped {
     only_the_skipped_move_shows(offices, start, route, skipped, count - 1)
   }
@@ -73,13 +64,13 @@ proof fn a_refused_move_explains(
     explains(Reason { office: :ministry(ministry), objection }, offices, start, route, skipped)
   }
 
-  every_move_is_allowed(offices, start, route, at + 1)
+  a_refusal_ends_the_route(offices, start, route, at + 1)
   if at < skipped {
     prove shorter[..at] == route[..at] and shorter[at] == route[at]
     prove offices.after(wax, shorter[at]) is not none
   } else {
     only_the_skipped_move_shows(offices, start, route, skipped, at)
-    every_move_is_allowed(offices, start, route, at + 2)
+    a_refusal_ends_the_route(offices, start, route, at + 2)
     prove shorter[at] == route[at + 1]
     prove route[skipped + 1..].has(shorter[at])
     prove outcome(offices, start, route[..at + 1]) is some(whole)

@@ -3,7 +3,8 @@ import ./bureaucracy { Bureaucracy, Ministry, Move }
 import ./routes { outcome }
 import ./wax { Mark, Wax }
 
-// Once a move is refused, no later point on the route is reached.
+// Once a move is refused, no later point on the route is reached. So if a route has an outcome,
+// each of its moves is accepted.
 pub proof fn a_refusal_ends_the_route(offices: Bureaucracy, start: Wax, route: [Move], count: Int) {
   claim if 0 <= count <= route.size and outcome(offices, start, route[..count]) is none {
     every later in count..=route.size { outcome(offices, start, route[..later]) is none }

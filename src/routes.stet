@@ -40,3 +40,11 @@ pub fn trail(offices: Bureaucracy, start: Wax, route: [Move]) -> List<Wax> {
   proof route_lemmas.a_refusal_ends_the_route(offices, start, route, reached.size)
   reached
 }
+
+// Returns the wax where the route ends, or none if any of its moves is refused.
+pub fn wax_after(offices: Bureaucracy, start: Wax, route: [Move]) -> Wax? {
+  claim result == outcome(offices, start, route)
+
+  // Item n of a trail is the wax after n moves, and a refusal cuts the trail short of that.
+  trail(offices, start, route).get(route.size)
+}

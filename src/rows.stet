@@ -27,7 +27,7 @@ pub fn plan(offices: Bureaucracy, wax: Wax, moves: [Move]) -> Text {
 
   var lines: List<Text> = ["Your plan, in pencil:", wax_row("(your wax)", wax)]
   lines.append(in_turn(offices, wax, moves))
-  lines.push(permit_row(offices, routes.trail(offices, wax, moves).get(moves.size)))
+  lines.push(permit_row(offices, routes.wax_after(offices, wax, moves)))
   lines.join("\n")
 }
 

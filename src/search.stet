@@ -3,7 +3,7 @@ part search_proof
 
 import ./bureaucracy { Bureaucracy, Clerk, Move, all_moves }
 import ./route_lemmas
-import ./routes { outcome, trail, wins }
+import ./routes { outcome, wins }
 import ./wax { Wax }
 
 // Returns every state that the wax can reach, with a shortest route to it. The nearest come first.
@@ -112,7 +112,7 @@ pub fn win_ending_with(
 
   for wax, route in reachable {
     if route.size + ending.size <= limit
-        and trail(offices, wax, ending).get(ending.size) is some(end)
+        and routes.wax_after(offices, wax, ending) is some(end)
         and offices.permit_office.approves(end) {
       proof route_lemmas.legs_join_up(offices, start, route + ending, route.size)
       return route + ending

@@ -10,6 +10,7 @@ import ./plan { Plan }
 import ./porter { Porter }
 import ./puzzle { Puzzle }
 import ./registrar
+import ./route_lemmas
 import ./routes
 import ./rows
 
@@ -153,8 +154,9 @@ fn Session.go(edit self) -> Text {
   claim @game.puzzle == old @game.puzzle and @porter == old @porter and @status is :playing
 
   if @plan.moves.is_empty() { return no_plan }
-  trail = routes.trail(@game.puzzle.offices, @game.wax, @plan.moves)
-  if trail.get(@plan.moves.size) is none { return "You stay where you are.\n{@show_plan()}" }
+  if routes.wax_after(@game.puzzle.offices, @game.wax, @plan.moves) is none {
+    return "You stay where you are.\n{@show_plan()}"
+  }
 
   rounds = rows.rounds(@game.puzzle.offices, @game.wax, @plan.moves)
   for at, move in copy @plan.moves {
@@ -163,9 +165,15 @@ fn Session.go(edit self) -> Text {
     invariant @game.moves == old @game.moves + planned[..at] and @plan.moves == planned[at..]
     invariant @plan.struck == old @plan.struck + planned[..at].map(made => some(made))
 
-    prove routes.outcome(@game.puzzle.offices, old @game.wax, planned[..at + 1])
-      == trail.get(at + 1)
-    prove @game.puzzle.offices.after(@game.wax, move) == trail[at + 1]
+    // The whole plan is accepted, so this move is.
+    proof route_lemmas.a_refusal_ends_the_route(
+      @game.puzzle.offices,
+      old @game.wax,
+      planned,
+      at + 1,
+    )
+    prove routes.outcome(@game.puzzle.offices, old @game.wax, planned[..at + 1]) is not none
+    prove @game.puzzle.offices.after(@game.wax, move) is not none
     _ = @make_move(move)
   }
 
