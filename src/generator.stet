@@ -16,12 +16,12 @@ pub table Level | thickness: Size | permit_demands: Size | min_moves: Int | max_
   hard   | 7 | 4 | 12 | 15 | 7
 }
 
-// How thick a player may ask for the wax to be.
-pub type Stamps = Int where 3 <= it <= 12
+// The wax's thickness is how many stamps it takes when it's fresh. A player may ask for these.
+pub type Thickness = Int where 3 <= it <= 12
 
 // On thinner wax than this, two meltings and the remelt between them make fewer moves than any of
 // the level's petitions needs.
-pub fn Level.min_stamps(self) -> Int { @min_moves / 2 }
+pub fn Level.min_thickness(self) -> Int { @min_moves / 2 }
 
 const all_spaces: List<Space> = [0, 1, 2, 3, 4, 5]
 
@@ -33,14 +33,14 @@ const permit_offices_per_draw = 30
 
 // The numbers that README.md gives, written apart from the table so that a slip in it shows.
 spec fn is_as_promised(puzzle: Puzzle, level: Level) -> Bool {
-  stamps = puzzle.start.thickness
+  thickness = puzzle.start.thickness
   moves = puzzle.solution.size
   demands = puzzle.offices.permit_office.demands.size
   refusals = puzzle.offices.permit_office.refuses.size
-  puzzle.start.stamps_left == stamps and not puzzle.start.is_remelted and match level {
-    :easy => stamps == 7 and 5 <= moves <= 6 and demands == 3 and refusals == 1
-    :normal => stamps == 6 and 8 <= moves <= 10 and demands == 3 and refusals == 1
-    :hard => stamps == 7 and 12 <= moves <= 15 and demands == 4 and refusals == 1
+  puzzle.start.stamps_left == thickness and not puzzle.start.is_remelted and match level {
+    :easy => thickness == 7 and 5 <= moves <= 6 and demands == 3 and refusals == 1
+    :normal => thickness == 6 and 8 <= moves <= 10 and demands == 3 and refusals == 1
+    :hard => thickness == 7 and 12 <= moves <= 15 and demands == 4 and refusals == 1
   }
 }
 
@@ -78,40 +78,41 @@ pub fn generate(seed: Int, level: Level) -> Puzzle {
   }
 }
 
-// Returns the seed's petition, on the level's own wax unless `stamps` is given. It returns none if
-// the petition can't be won on that wax.
-pub fn deal(seed: Int, level: Level, stamps: Stamps?) -> Puzzle? {
+// Returns the seed's petition, on the level's own wax unless `thickness` is given. It returns none
+// if the petition can't be won on that wax.
+pub fn deal(seed: Int, level: Level, thickness: Thickness?) -> Puzzle? {
   spec own = generate(seed, level)
   claim never panics
-  claim if stamps is none { result == own }
-  claim if stamps is some(count) and result is some(puzzle) {
+  claim if thickness is none { result == own }
+  claim if thickness is some(chosen) and result is some(puzzle) {
     puzzle.offices == own.offices
       and puzzle.start.spaces == own.start.spaces
-      and puzzle.start.thickness == count
-      and puzzle.start.stamps_left == count
+      and puzzle.start.thickness == chosen
+      and puzzle.start.stamps_left == chosen
       and not puzzle.start.is_remelted
   }
 
   // Nobody is denied a petition that they could have won.
   claim every route: [Move] {
-    if stamps is some(count) and routes.wins(own.offices, own.start.with_thickness(count), route) {
+    if thickness is some(chosen)
+        and routes.wins(own.offices, own.start.with_thickness(chosen), route) {
       result is not none
     }
   }
 
   // Wax that's at least as thick as the level's own is never refused.
-  claim if stamps is some(count) and count >= own.start.thickness { result is not none } by {
-    if stamps is some(count) {
+  claim if thickness is some(chosen) and chosen >= own.start.thickness { result is not none } by {
+    if thickness is some(chosen) {
       route_lemmas.thicker_wax_will_do(
         own.offices,
         own.start,
-        own.start.with_thickness(count),
+        own.start.with_thickness(chosen),
         own.solution,
       )
     }
   }
 
-  claim if stamps is some(count) and count < level.min_stamps() { result is none } by {
+  claim if thickness is some(chosen) and chosen < level.min_thickness() { result is none } by {
     if result is some(puzzle) {
       route_lemmas.thicker_wax_will_do(own.offices, puzzle.start, own.start, puzzle.solution)
       route_lemmas.wax_runs_out(own.offices, puzzle.start, puzzle.solution)
@@ -119,7 +120,7 @@ pub fn deal(seed: Int, level: Level, stamps: Stamps?) -> Puzzle? {
   }
 
   usual = generate(seed, level)
-  if stamps is some(count) { usual.on_wax(count) } else { usual }
+  if thickness is some(chosen) { usual.with_thickness(chosen) } else { usual }
 }
 
 fn draw_puzzle(edit rng: Rng, level: Level) -> Puzzle? {

@@ -48,24 +48,24 @@ test "some order of visits reaches each ministry" (seed: Int) {
 
 // If none could, the game would never finish picking a seed.
 test "some petitions can be won on the thinnest wax that each level allows" {
-  (level, stamps) =
-    each((Level.easy, Stamps(3)), (Level.normal, Stamps(4)), (Level.hard, Stamps(6)))
-  expect max(level.min_stamps(), 3) == stamps
-  expect [0, 1, 2, 3, 4, 5].any(seed => deal(seed, level, stamps) is not none)
+  (level, thickness) =
+    each((Level.easy, Thickness(3)), (Level.normal, Thickness(4)), (Level.hard, Thickness(6)))
+  expect max(level.min_thickness(), 3) == thickness
+  expect [0, 1, 2, 3, 4, 5].any(seed => deal(seed, level, thickness) is not none)
 }
 
 test "a petition is dealt on other wax just when the model can win there, in as few moves" (
   seed: Int,
-  stamps: Stamps,
+  thickness: Thickness,
 ) {
   usual = generate(seed, :easy)
-  start = Model { ..Model(usual.start), thickness: stamps }
-  if deal(seed, :easy, stamps) is some(puzzle) {
+  start = Model { ..Model(usual.start), thickness: thickness }
+  if deal(seed, :easy, thickness) is some(puzzle) {
     expect puzzle.offices == usual.offices and Model(puzzle.start) == start
     expect start.is_won_by(usual.offices, puzzle.solution)
     expect not start.can_win_within(usual.offices, puzzle.solution.size - 1)
   } else {
     // A route is at most two meltings' stamps and the remelt.
-    expect not start.can_win_within(usual.offices, 2 * stamps + 1)
+    expect not start.can_win_within(usual.offices, 2 * thickness + 1)
   }
 }

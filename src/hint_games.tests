@@ -2,7 +2,7 @@
 import random
 import ./bureaucracy { Bureaucracy, Move }
 import ./game { Game }
-import ./generator { Level, Stamps }
+import ./generator { Level, Thickness }
 import ./hint_model { model_hint }
 import ./hints
 import ./lockstep { Lockstep }
@@ -44,7 +44,7 @@ fn does_its_job(purpose: Purpose, before: Model, after: Model) -> Bool {
     :press(mark) => after.spaces_showing(mark) > before.spaces_showing(mark)
     :hide(mark) => before.sees(mark) and not after.sees(mark)
     :shrink(mark) => 0 < after.spaces_showing(mark) < before.spaces_showing(mark)
-    :restore => after.stamps < before.stamps
+    :restore => after.stamps_used < before.stamps_used
   }
 }
 
@@ -62,7 +62,7 @@ fn is_needed(step: Step, later: [Step], offices: Bureaucracy, before: Model) -> 
   match step.purpose {
     :press(mark) => clerk.demands.has(mark) and not model.sees(mark)
     :hide(mark) | :shrink(mark) => clerk.refuses.has(mark) and model.sees(mark)
-    :restore => step.ministry is not none and model.stamps == model.thickness
+    :restore => step.ministry is not none and model.stamps_used == model.thickness
   }
 }
 
@@ -109,10 +109,10 @@ test "all that the porter says of a long route comes true in the model" {
 
 test "all that the porter says comes true on any wax that's dealt" (
   seed: Int,
-  stamps: Stamps,
+  thickness: Thickness,
   false_start: List<Move>,
 ) {
-  puzzle = generator.deal(seed, each(Level.easy, Level.normal), stamps) else return
+  puzzle = generator.deal(seed, each(Level.easy, Level.normal), thickness) else return
   expect_true_hints(puzzle, false_start)
 }
 
@@ -160,9 +160,13 @@ fn expect_progress(puzzle: Puzzle, seed: Int) {
   }
 }
 
-test "each hint takes the player further, in any game" (seed: Int, level: Level, stamps: Stamps?) {
+test "each hint takes the player further, in any game" (
+  seed: Int,
+  level: Level,
+  thickness: Thickness?,
+) {
   set_time_limit(120s)
-  expect_progress(generator.deal(seed, level, stamps) else return, seed)
+  expect_progress(generator.deal(seed, level, thickness) else return, seed)
 }
 
 // A quick run draws only a few games for the test above, so these are always played too.

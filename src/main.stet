@@ -1,7 +1,7 @@
 // Reads the options, deals a petition, and passes lines between the player and the session.
 import cli
 import io
-import ./generator { Level, Stamps }
+import ./generator { Level, Thickness }
 import ./puzzle { Puzzle }
 import ./session { Session }
 
@@ -9,20 +9,20 @@ import ./session { Session }
 data Options {
   seed: Int?,              // which petition to play (a random one if it's left out)
   level: Level = :normal,  // how long the way to the permit is
-  stamps: Stamps?,         // how many stamps the wax takes, in place of the level's number
+  thickness: Thickness?,   // how many stamps the wax takes, in place of the level's number
 }
 
-Options is cli.Cli { level as "--level" }
+Options is cli.Cli { level as "--level", thickness as "--stamps" }
 
 // A seed that the game picks is short enough to pass on to a friend.
 const random_seeds = 1_000_000
 
 fn main() -> u8 {
   // The petition is the one that was asked for.
-  claim before generator.deal(dealt_seed, dealt_level, dealt_stamps) {
+  claim before generator.deal(dealt_seed, dealt_level, dealt_thickness) {
     any cli.read<Options>(_, _, _, _, _) returned asked {
       dealt_level == asked.level
-        and dealt_stamps == asked.stamps
+        and dealt_thickness == asked.thickness
         and (asked.seed is none or asked.seed == dealt_seed)
     }
   }
@@ -31,7 +31,7 @@ fn main() -> u8 {
 
   options = cli.read<Options>("ministries") catch e { return cli.report(e) }
   (seed, puzzle) = choose_petition(options) catch e { return cli.report(e) }
-  (wax_note, wax_option) = if options.stamps is some(count) {
+  (wax_note, wax_option) = if options.thickness is some(count) {
     (", {count} stamps", " --stamps {count}")
   } else {
     ("", "")
@@ -50,34 +50,34 @@ fn main() -> u8 {
 // for, or for all that the game could pick.
 fn choose_petition(options: Options) -> (Int, Puzzle) {
   claim if succeeds {
-    generator.deal(result.0, options.level, options.stamps) == result.1
+    generator.deal(result.0, options.level, options.thickness) == result.1
   }
 
-  claim if options.stamps is none { succeeds }
+  claim if options.thickness is none { succeeds }
   claim if options.seed is some(asked) {
     if succeeds {
       result.0 == asked
     } else {
-      generator.deal(asked, options.level, options.stamps) is none
+      generator.deal(asked, options.level, options.thickness) is none
     }
   }
 
   claim if options.seed is none {
-    fails == (options.stamps is some(count) and count < options.level.min_stamps())
+    fails == (options.thickness is some(count) and count < options.level.min_thickness())
   }
 
   level = options.level
-  if options.stamps is some(count) and count < level.min_stamps() {
+  if options.thickness is some(count) and count < level.min_thickness() {
     fail cli.invalid(
       "ministries",
-      "no {level.name} petition can be won with --stamps below {level.min_stamps()}",
+      "no {level.name} petition can be won with --stamps below {level.min_thickness()}",
     )
   }
 
   // On any wax that's left, about three petitions in ten can be won, or more.
   loop {
     seed = options.seed else Random.below(random_seeds)
-    if generator.deal(seed, level, options.stamps) is some(puzzle) { return (seed, puzzle) }
+    if generator.deal(seed, level, options.thickness) is some(puzzle) { return (seed, puzzle) }
     if options.seed is not none {
       fail cli.invalid(
         "ministries",

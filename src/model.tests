@@ -12,13 +12,13 @@ pub fn name_of(move: Move) -> Text {
   if move is :visit(ministry) { ministry.title } else { "remelt" }
 }
 
-pub data Model { piles: List<List<Mark>>, thickness: Int, stamps: Int, remelts: Int }
+pub data Model { piles: List<List<Mark>>, thickness: Int, stamps_used: Int, remelts: Int }
 
 pub fn Model.new(wax: Wax) -> Model {
   Model {
     piles: wax.spaces.map(space => if space is some(mark) { [mark] } else { List<Mark>() }),
     thickness: wax.thickness,
-    stamps: wax.thickness - wax.stamps_left,
+    stamps_used: wax.thickness - wax.stamps_left,
     remelts: if wax.is_remelted { 1 } else { 0 },
   }
 }
@@ -37,14 +37,14 @@ pub fn Model.moved(self, offices: Bureaucracy, move: Move) -> Model? {
   match move {
     :visit(ministry) => {
       desk = offices.desks[Int(ministry)]
-      if not @satisfies(desk.clerk) or @stamps == @thickness { return none }
+      if not @satisfies(desk.clerk) or @stamps_used == @thickness { return none }
       for space in desk.covers { next.piles[space].push(ministry.mark) }
-      next.stamps += 1
+      next.stamps_used += 1
     }
     :remelt => {
       if @remelts == 1 { return none }
       for space in [0, 1, 4, 5] { next.piles[space].clear() }
-      next.stamps = 0
+      next.stamps_used = 0
       next.remelts += 1
     }
   }
@@ -71,7 +71,7 @@ pub fn Model.can_win_within(self, offices: Bureaucracy, moves: Int) -> Bool {
 
 // All that decides which moves can follow.
 fn Model.position(self) -> (List<Mark?>, Int, Int) {
-  (@piles.map(pile => pile.last()), @stamps, @remelts)
+  (@piles.map(pile => pile.last()), @stamps_used, @remelts)
 }
 
 // Returns every shortest route that wins. It tries all routes of one length and then of the next,

@@ -2,7 +2,7 @@
 // for letter.
 import random
 import ./bureaucracy { Bureaucracy, Move }
-import ./generator { Level, Stamps }
+import ./generator { Level, Thickness }
 import ./lockstep { Lockstep }
 import ./model { Model, every_move, name_of }
 import ./pencil_model { Player }
@@ -95,9 +95,9 @@ test "the pencil commands agree with the model, and fit the terminal, whatever i
 
 test "the pencil commands agree with the model on any wax that's dealt" (
   seed: Int,
-  stamps: Stamps,
+  thickness: Thickness,
   turns: [Turn; 40],
 ) {
-  puzzle = generator.deal(seed, each(Level.easy, Level.normal), stamps) else return
+  puzzle = generator.deal(seed, each(Level.easy, Level.normal), thickness) else return
   expect_true_rows(puzzle, seed, turns)
 }

@@ -83,7 +83,7 @@ fn Player.move_row(self, wax: Model, move: Move) -> Text {
     lost = Mark.all.filter(mark => wax.sees(mark) and not next.sees(mark))
     picture(next) + listed(", obliterates", lost)
   } else if move is :visit(ministry) {
-    refusal(@offices.desks[Int(ministry)].clerk, wax, is_too_thin: wax.stamps == wax.thickness)
+    refusal(@offices.desks[Int(ministry)].clerk, wax, is_too_thin: wax.stamps_used == wax.thickness)
   } else {
     "refused: already used"
   }
@@ -111,7 +111,7 @@ fn listed(lead: Str, marks: [Mark]) -> Text {
 
 fn picture(wax: Model) -> Text {
   letters = wax.piles.map(pile => if pile.last() is some(mark) { mark.title[..1] } else { "." })
-  "{letters.join(" ")}   {wax.thickness - wax.stamps} left"
+  "{letters.join(" ")}   {wax.thickness - wax.stamps_used} left"
 }
 
 fn row(name: Str, entry: Str) -> Text { "\n  {name}{" ".repeat(13 - name.size)}{entry}" }

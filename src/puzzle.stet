@@ -27,14 +27,14 @@ pub fn Puzzle.verified(offices: Bureaucracy, start: Wax) -> Puzzle? {
 }
 
 // Returns the same petition on wax that takes this many stamps, or none if it can't be won there.
-pub fn Puzzle.on_wax(self, stamps: Size) -> Puzzle? {
+pub fn Puzzle.with_thickness(self, thickness: Size) -> Puzzle? {
   claim if result is some(puzzle) {
-    puzzle.offices == @offices and puzzle.start == @start.with_thickness(stamps)
+    puzzle.offices == @offices and puzzle.start == @start.with_thickness(thickness)
   } else {
     every route: [Move] {
-      not routes.wins(@offices, @start.with_thickness(stamps), route)
+      not routes.wins(@offices, @start.with_thickness(thickness), route)
     }
   }
 
-  Puzzle.verified(@offices, @start.with_thickness(stamps))
+  Puzzle.verified(@offices, @start.with_thickness(thickness))
 }

@@ -9,12 +9,12 @@ test "a bureaucracy is kept only if it has a path to the permit" {
 }
 
 test "other wax has the same offices and thumbprint, and its own shortest route" {
-  (stamps, moves) = each((3, 5), (4, 4), (12, 4))
-  puzzle = small_puzzle().on_wax(stamps) else panic("it can be won")
-  expect puzzle.offices == small_bureaucracy() and puzzle.start == Wax([0, 1], stamps)
+  (thickness, moves) = each((3, 5), (4, 4), (12, 4))
+  puzzle = small_puzzle().with_thickness(thickness) else panic("it can be won")
+  expect puzzle.offices == small_bureaucracy() and puzzle.start == Wax([0, 1], thickness)
   expect puzzle.solution.size == moves
 }
 
 test "a petition isn't put on wax that's too thin to win on" {
-  expect small_puzzle().on_wax(each(1, 2)) is none
+  expect small_puzzle().with_thickness(each(1, 2)) is none
 }

@@ -33,7 +33,7 @@ pub fn unwrapped(text: Str) -> Text { text.words().list().join(" ") }
 pub fn seal_of(model: Model) -> Seal {
   Seal {
     spaces: model.piles.map(pile => pile.last()),
-    stamps_left: model.thickness - model.stamps,
+    stamps_left: model.thickness - model.stamps_used,
     thickness: model.thickness,
     is_remelted: model.remelts > 0,
   }

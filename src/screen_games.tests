@@ -1,7 +1,7 @@
 // Random games, in which the directory, the seal and the clerks' words are read back from the
 // screen and compared with the model of the rules.
 import ./bureaucracy { Bureaucracy, Clerk, Move }
-import ./generator { Level, Stamps }
+import ./generator { Level, Thickness }
 import ./model { Model, every_move, name_of }
 import ./puzzle { Puzzle }
 import ./screen { Directory, Refusal, seal_of }
@@ -35,7 +35,7 @@ fn expect_whole_view(printed: Str, offices: Bureaucracy, model: Model) {
 fn expect_true_report(printed: Str, offices: Bureaucracy, model: Model, move: Move) {
   refusals = match move {
     :visit(ministry) => refusals_of(model, offices.desks[Int(ministry)].clerk)
-      + if model.stamps == model.thickness {
+      + if model.stamps_used == model.thickness {
         [Refusal { objection: :too_thin, spaces: [] }]
       } else {
         []
@@ -102,10 +102,10 @@ test "all that's printed agrees with the model, wherever the player goes" (
 
 test "all that's printed agrees with the model on any wax that's dealt" (
   seed: Int,
-  stamps: Stamps,
+  thickness: Thickness,
   picks: [u8; 16],
 ) {
-  puzzle = generator.deal(seed, each(Level.easy, Level.normal), stamps) else return
+  puzzle = generator.deal(seed, each(Level.easy, Level.normal), thickness) else return
   expect_true_screens(puzzle, picks)
   expect Session(puzzle).opening().lines().all(line => line.size < 80)
 }

@@ -1,9 +1,9 @@
 // The owner's cases for choosing the wax, with every reply in full. main.tests has their options.
-import ./generator { Level, Stamps }
+import ./generator { Level, Thickness }
 import ./session { Session }
 
-fn start(seed: Int, level: Level, stamps: Stamps) -> Session {
-  Session(generator.deal(seed, level, stamps) else panic("it can be won"))
+fn start(seed: Int, level: Level, thickness: Thickness) -> Session {
+  Session(generator.deal(seed, level, thickness) else panic("it can be won"))
 }
 
 test "on thinner wax, a stamp is refused sooner, and the hints allow for it" {
