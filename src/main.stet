@@ -31,19 +31,25 @@ fn main() -> u8 {
 
   options = cli.read<Options>("ministries") catch e { return cli.report(e) }
   (seed, puzzle) = choose_petition(options) catch e { return cli.report(e) }
-  (wax_note, wax_option) = if options.thickness is some(count) {
-    (", {count} stamps", " --stamps {count}")
-  } else {
-    ("", "")
-  }
-
   var session = Session(puzzle)
-  Console.print("NINE MINISTRIES, ONE SEAL\nPetition {seed} ({options.level.name}{wax_note})\n")
+  Console.print("NINE MINISTRIES, ONE SEAL\n{heading(seed, options)}\n")
   converse(edit session) catch e { return io.report(1, "ministries: {e}") }
-  Console.print(
-    "To play this petition again: --level {options.level.name} --seed {seed}{wax_option}"
-  )
+  Console.print("To play this petition again: {replay_options(seed, options)}")
   0
+}
+
+fn heading(seed: Int, options: Options) -> Text {
+  match options.thickness {
+    some(chosen) => "Petition {seed} ({options.level.name}, {chosen} stamps)"
+    none => "Petition {seed} ({options.level.name})"
+  }
+}
+
+fn replay_options(seed: Int, options: Options) -> Text {
+  match options.thickness {
+    some(chosen) => "--level {options.level.name} --seed {seed} --stamps {chosen}"
+    none => "--level {options.level.name} --seed {seed}"
+  }
 }
 
 // Returns a seed and its petition. Fails if the wax is too thin for the petition that was asked
@@ -63,27 +69,32 @@ fn choose_petition(options: Options) -> (Int, Puzzle) {
   }
 
   claim if options.seed is none {
-    fails == (options.thickness is some(count) and count < options.level.min_thickness())
+    fails == (options.thickness is some(chosen) and chosen < options.level.min_thickness())
   }
 
   level = options.level
-  if options.thickness is some(count) and count < level.min_thickness() {
+  if options.thickness is some(chosen) and chosen < level.min_thickness() {
     fail cli.invalid(
       "ministries",
       "no {level.name} petition can be won with --stamps below {level.min_thickness()}",
     )
   }
 
-  // On any wax that's left, about three petitions in ten can be won, or more.
+  seed = options.seed else return pick_petition(level, options.thickness)
+  puzzle = generator.deal(seed, level, options.thickness) else fail cli.invalid(
+    "ministries",
+    "petition {seed} ({level.name}) can't be won with so few --stamps",
+  )
+
+  (seed, puzzle)
+}
+
+// Picks seeds until one's petition can be won. About three in ten can, or more, even at the level's
+// `min_thickness`.
+fn pick_petition(level: Level, thickness: Thickness?) -> (Int, Puzzle) {
   loop {
-    seed = options.seed else Random.below(random_seeds)
-    if generator.deal(seed, level, options.thickness) is some(puzzle) { return (seed, puzzle) }
-    if options.seed is not none {
-      fail cli.invalid(
-        "ministries",
-        "petition {seed} ({level.name}) can't be won with so few --stamps",
-      )
-    }
+    seed = Random.below(random_seeds)
+    if generator.deal(seed, level, thickness) is some(puzzle) { return (seed, puzzle) }
   }
 }
 

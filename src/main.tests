@@ -227,6 +227,18 @@ test "no seed is picked for wax that's too thin for the whole level" with scenar
   with_tool(() => expect_stamps_refused(options))
 }
 
+test "the message says whether the wax is too thin for the petition or for its whole level"
+    with scenarios {
+  (options, message) = each(
+    ("--seed 3 --stamps 5", "petition 3 (normal) can't be won with so few --stamps"),
+    ("--seed 3 --stamps 3", "no normal petition can be won with --stamps below 4"),
+    ("--level hard --stamps 5", "no hard petition can be won with --stamps below 6"),
+  )
+  with_tool(() => {
+    expect run_command(options).stderr == "ministries: {message} (see --help)\n"
+  })
+}
+
 test "a seed that's picked for thin wax can be won, and the last line brings it back"
     with scenarios {
   (level, stamps) = each(("easy", 3), ("normal", 4), ("hard", 6))
