@@ -21,9 +21,8 @@ spec fn keeps_promise(command: Command?, before: Session, after: Session, reply:
     some(:quit) => after.game == before.game and after.plan == before.plan
 
     // The rest change nothing.
-    some(:survey) =>
-      after == before and reply == rows.survey(offices, "(your wax)", before.game.wax)
-    some(:survey_plan) => after == before and reply == before.survey_plan()
+    some(:survey) => after == before and reply == rows.survey(offices, before.game.wax)
+    some(:survey_plan) => after == before and surveys_plan(reply, before)
     some(:show_plan) => after == before and shows_plan(reply, before)
     some(:route) =>
       after == before and reply == rows.route(offices, before.game.puzzle.start, before.game.moves)
@@ -126,6 +125,11 @@ spec fn go_promise(before: Session, after: Session, reply: Str) -> Bool {
 spec fn shows_plan(reply: Str, session: Session) -> Bool {
   session.plan.moves.is_empty()
     or reply == rows.plan(session.game.puzzle.offices, session.game.wax, session.plan.moves)
+}
+
+spec fn surveys_plan(reply: Str, session: Session) -> Bool {
+  session.plan.moves.is_empty()
+    or reply == rows.survey_plan(session.game.puzzle.offices, session.game.wax, session.plan.moves)
 }
 
 spec fn all_but_last(moves: [Move]) -> [Move] { moves[..max(moves.size - 1, 0)] }

@@ -5,8 +5,26 @@ import ./routes { outcome }
 import ./text_lemmas
 import ./wax { Mark, Wax }
 
+pub fn survey(offices: Bureaucracy, wax: Wax) -> Text {
+  claim result == every_window(offices, "(your wax)", wax)
+
+  every_window(offices, "(your wax)", wax)
+}
+
+// Surveys the wax where the moves end, or just before the first that's refused.
+pub fn survey_plan(offices: Bureaucracy, wax: Wax, moves: [Move]) -> Text {
+  claim any count in 0..=moves.size {
+    outcome(offices, wax, moves[..count]) is some(planned)
+      and (count == moves.size or offices.after(planned, moves[count]) is none)
+      and result == every_window(offices, "(planned)", planned)
+  }
+
+  trail = routes.trail(offices, wax, moves)
+  every_window(offices, "(planned)", trail[trail.size - 1])
+}
+
 // Tries each move, and the permit, on the same wax.
-pub fn survey(offices: Bureaucracy, wax_name: Str, wax: Wax) -> Text {
+fn every_window(offices: Bureaucracy, wax_name: Str, wax: Wax) -> Text {
   claim result.contains(wax_row(wax_name, wax))
   claim every move: Move { result.contains(move_row(offices, wax, move)) }
   claim result.ends_with(permit_row(offices, wax))

@@ -1,7 +1,7 @@
 import ./samples { small_bureaucracy, small_wax }
 
 test "a survey tries every office on the same wax" {
-  expect survey(small_bureaucracy(), "(your wax)", small_wax()) == """
+  expect survey(small_bureaucracy(), small_wax()) == """
     You peer in at every window:
       (your wax)   T T . . . .   3 left
       Agriculture  T T A . . A   2 left

@@ -65,7 +65,7 @@ pub fn Session.respond(edit self, line: Str) -> Text {
     :hint => @porter.hint(@game)
     :undo => @undo()
     :restart => @restart()
-    :survey => rows.survey(@game.puzzle.offices, "(your wax)", @game.wax)
+    :survey => rows.survey(@game.puzzle.offices, @game.wax)
     :survey_plan => @survey_plan()
     :show_plan => @show_plan()
     :replace_plan(moves) => {
@@ -105,16 +105,8 @@ fn Session.show_plan(self) -> Text {
 }
 
 fn Session.survey_plan(self) -> Text {
-  spec offices = @game.puzzle.offices
-  claim @plan.moves.is_empty() or any count in 0..=@plan.moves.size {
-    routes.outcome(offices, @game.wax, @plan.moves[..count]) is some(wax)
-      and (count == @plan.moves.size or offices.after(wax, @plan.moves[count]) is none)
-      and result == rows.survey(offices, "(planned)", wax)
-  }
-
   if @plan.moves.is_empty() { return no_plan }
-  trail = routes.trail(@game.puzzle.offices, @game.wax, @plan.moves)
-  rows.survey(@game.puzzle.offices, "(planned)", trail[trail.size - 1])
+  rows.survey_plan(@game.puzzle.offices, @game.wax, @plan.moves)
 }
 
 // Makes the move, or else returns the reasons why it's refused. Typing it and `go` both come here.
