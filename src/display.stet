@@ -57,10 +57,14 @@ fn row(ministry: Str, mark: Str, spaces: Str, demands: Str, refuses: Str) -> Tex
   "  {ministry.pad_end(13)}{mark.pad_end(8)}{spaces}   {demands.pad_end(15)}{refuses}".trim_end()
 }
 
+// A text can't name a mark without that mark's capital letter, which is in no other mark's title.
+// Claims rule a mark out by that letter, since unlike a word, it can't form where two texts join.
+pub spec fn may_name(text: Str, mark: Mark) -> Bool { text.has(mark.title[0]) }
+
 pub fn titles(marks: [Mark]) -> Text {
   claim every mark in marks { result.contains(mark.title) }
   claim every mark: Mark {
-    if result.has(mark.title[0]) { marks.has(mark) }
+    if may_name(result, mark) { marks.has(mark) }
   }
 
   names = marks.map(mark => mark.title)
@@ -103,9 +107,17 @@ fn cell(space: Mark?) -> Text {
   (space?.title else "").pad_end(5)
 }
 
+// How many bytes of the seal come before a space's cell, which stands under the space's number.
+spec fn cell_offset(space: Int) -> Int {
+  top_line = "   .---1-------2-------3-------4-------5-------6---.\n".size
+  left_edge = "  (  ".size
+  cell_and_divider = "Acorn | ".size
+  top_line + left_edge + space * cell_and_divider
+}
+
 pub fn seal(wax: Wax) -> Text {
   claim every space in 0..space_count {
-    appears_at(result, cell(wax.spaces[space]), 58 + 8 * space)
+    appears_at(result, cell(wax.spaces[space]), cell_offset(space))
   }
 
   claim result.contains(" {wax.stamps_left} of {wax.thickness} stamps left")

@@ -133,7 +133,7 @@ fn refusal(objections: [Objection]) -> Text {
 
   // No other mark is named, not even by its capital letter.
   claim every mark: Mark {
-    if result.has(mark.title[0]) {
+    if display.may_name(result, mark) {
       objections.has(:missing(mark)) or objections.has(:unwanted(mark))
     }
   }
