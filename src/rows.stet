@@ -5,8 +5,15 @@ import ./routes { outcome }
 import ./text_lemmas
 import ./wax { Mark, Wax }
 
+// The text has a row for the wax, and one for each move and the permit, all tried on that wax.
+spec fn is_survey(text: Str, offices: Bureaucracy, wax_name: Str, wax: Wax) -> Bool {
+  text.contains(wax_row(wax_name, wax))
+    and (every move: Move { text.contains(move_row(offices, wax, move)) })
+    and text.ends_with(permit_row(offices, wax))
+}
+
 pub fn survey(offices: Bureaucracy, wax: Wax) -> Text {
-  claim result == every_window(offices, "(your wax)", wax)
+  claim is_survey(result, offices, "(your wax)", wax)
 
   every_window(offices, "(your wax)", wax)
 }
@@ -16,7 +23,7 @@ pub fn survey_plan(offices: Bureaucracy, wax: Wax, moves: [Move]) -> Text {
   claim any count in 0..=moves.size {
     outcome(offices, wax, moves[..count]) is some(planned)
       and (count == moves.size or offices.after(planned, moves[count]) is none)
-      and result == every_window(offices, "(planned)", planned)
+      and is_survey(result, offices, "(planned)", planned)
   }
 
   trail = routes.trail(offices, wax, moves)
@@ -25,9 +32,7 @@ pub fn survey_plan(offices: Bureaucracy, wax: Wax, moves: [Move]) -> Text {
 
 // Tries each move, and the permit, on the same wax.
 fn every_window(offices: Bureaucracy, wax_name: Str, wax: Wax) -> Text {
-  claim result.contains(wax_row(wax_name, wax))
-  claim every move: Move { result.contains(move_row(offices, wax, move)) }
-  claim result.ends_with(permit_row(offices, wax))
+  claim is_survey(result, offices, wax_name, wax)
 
   var lines: List<Text> = ["You peer in at every window:", wax_row(wax_name, wax)]
   lines.append(all_moves.map(move => move_row(offices, wax, move)))
