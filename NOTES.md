@@ -42,6 +42,10 @@ None.
 - If routes tie, a hint follows the one whose ending was told most recently, even by a hint that
   only repeated it. If they still tie, or none has a told ending, it follows the first in
   alphabetical order, comparing from my next move, with the remelt after Ink.
+- A hint's reason for a move is the first refusal that I'd meet if I left that move out.
+- A hint says that a move will "blot out" a mark only if no space shows it afterward. Otherwise it
+  says "blot out part of".
+- A clerk who refuses a mark names every space that shows it.
 - Commands ignore case. The start of a ministry's name will do, and `visit` may come before it.
   `p`, `r`, `u`, `l`, `q` and `?` stand for permit, remelt, undo, look, quit and help, and `melt`
   for remelt. `h` is Heraldry.

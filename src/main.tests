@@ -177,6 +177,19 @@ test "a whole game is won, and nothing is read after it" with scenarios {
   })
 }
 
+const readme: [u8] = embed "../README.md"
+
+test "the game in README.md runs as shown" with scenarios {
+  rest = readme.utf8()?.cut_text("\n$ tmp/main ").1 else panic("it has a command line")
+  (options, some(shown)) = rest.cut_text("```").0.cut('\n') else panic("a game follows")
+  typed = shown.lines().filter_map(line => line.strip_prefix("> "))
+  printed = shown.lines().filter(line => not line.starts_with("> "))
+  expect shown.contains("G R A N T E D")
+  with_tool(() => {
+    expect run_command(options, input: typed.join("\n")).stdout.lines() == printed
+  })
+}
+
 test "a hint doesn't say that a move blots out a mark which it leaves showing" with scenarios {
   with_tool(() => {
     // The Goose is in spaces 4 and 5, and the ribbon shields space 4 from the remelt.
