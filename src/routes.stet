@@ -31,6 +31,8 @@ pub fn trail(offices: Bureaucracy, start: Wax, route: [Move]) -> List<Wax> {
   var reached: List<Wax> = [start]
   for at, move in route {
     invariant reached.size == at + 1
+
+    // Each item so far is the wax after that many moves.
     invariant every count in 0..=at { outcome(offices, start, route[..count]) == reached[count] }
 
     next = offices.after(reached[at], move) else break

@@ -165,7 +165,6 @@ fn Session.go(edit self) -> Text {
       at + 1,
     )
     prove routes.outcome(@game.puzzle.offices, old @game.wax, planned[..at + 1]) is not none
-    prove @game.puzzle.offices.after(@game.wax, move) is not none
     _ = @make_move(move)
   }
 
