@@ -7,11 +7,10 @@ order of visits that leaves a seal which the Permit Office accepts.
 
 ## A first game
 
-Here is a whole game. Type what follows `$` in your shell, at the top of this project, and what
-follows `>` in the game.
+Run `stet build` at the top of this project, which makes the program tmp/main. Here is a whole game
+with it. Type what follows `$` in your shell, and what follows `>` in the game.
 
 ```text
-$ stet build
 $ tmp/main --seed 1
 NINE MINISTRIES, ONE SEAL
 Petition 1 (normal)
@@ -174,8 +173,8 @@ can be won on fewer than 4 stamps, and no hard one on fewer than 6, so those are
   move, and goes past every ending of such a route that you've been told, unless it's the whole
   route. You're called stuck only if you are, and sent back to the last point where you could win.
 - **The pencil is free and exact.** Of its commands, only `go` changes the game, and it does what
-  typing the moves would, or nothing. The plan changes only as described above. Each row has the wax
-  that its move would leave, or every requirement that's unmet.
+  typing the moves would, or nothing. The plan changes only as described above. The row for each
+  move that's reached has the wax that it would leave, or every requirement that's unmet.
 - **The screen keeps up.** Any reply that changes the wax ends with the seal as it now is. The
   opening, `look` and `restart` show the directory too, which is made from all that each office
   demands and refuses. A refusal has a sentence for each unmet requirement.
@@ -192,7 +191,7 @@ compared with plain models of the rules, the pencil and the hints.
 - **Most of the wording and layout isn't proved.** The proofs stop before a hint, an approval, a
   remelt or the score is put into words and numbers, and before the directory is set in columns or
   a sentence is wrapped. They leave out the headings, names and order of the rows, the top row that
-  shows the starting wax, the one-line replies, and that nothing extra is printed.
+  shows the starting wax, the help, the one-line replies, and that nothing extra is printed.
 - **The porter's finer points aren't proved.** Tests check which route he follows when several tie,
   that he ignores the plan, and that he counts nothing as told that he didn't tell.
 - **Dealing isn't proved to finish.** The game draws petitions, and on thin wax picks seeds, until
